@@ -1,0 +1,21 @@
+# Notes
+
+## Open questions about the spec
+- **What is a quota?** The spec promises that a group gets its fractional total rounded up or down,
+  and also that it stays "within its quota". Here a quota is a group with optional whole limits,
+  `at_least` and `at_most`. A table whose shares break a limit is refused, since no lottery could
+  keep both the shares and the limit. A row or a column has no limit until a quota gives it one.
+- **Which groups can have a quota?** Those that nest with their side's rows or columns: some whole
+  rows, part of one row, some whole columns, or part of one column. Any other set of cells overlaps
+  a row and a column without nesting, so there's no way to write it.
+- **How short is a short lottery?** At most one outcome more than the table has fractional cells.
+  It needn't be the shortest, which is NP-hard to find.
+
+## Rules that must always hold
+1. On average I get exactly the share that I was promised, in a draw and in a listed lottery.
+2. Every cell, row, column and quota group gets its promised total rounded up or down. So I never
+   get an item that I had no share of, and I always get what I was promised for certain.
+3. No outcome breaks a quota's limits.
+4. Quota groups on one side that overlap without nesting are refused, and nested ones never are.
+5. A listed lottery is short, and its chances are positive and add up to exactly 1.
+6. Anyone with the same table and the same bits gets the same draw.
