@@ -1,0 +1,72 @@
+// Exact fractions of any size, for shares and chances.
+
+import big { Nat }
+
+// A fraction that's 0 or more. It's kept in lowest terms, so `==` compares values.
+pub type Fraction { pub readonly numerator: Nat, pub readonly denominator: Nat }
+  where not denominator.is_zero()
+
+pub Fraction is Equal
+
+pub Fraction is Shown {
+  fn text(self) -> Text {
+    if @denominator == Nat.from_u64(1) { "{@numerator}" } else { "{@numerator}/{@denominator}" }
+  }
+}
+
+pub type FractionError = negative | zero_denominator | malformed(Text)
+
+pub FractionError is Shown {
+  fn text(self) -> Text {
+    match self {
+      :negative => "a fraction's numerator and denominator can't be negative"
+      :zero_denominator => "a fraction's denominator can't be 0"
+      :malformed(text) => "\"{text}\" isn't written like 2, 1/3 or 0.25"
+    }
+  }
+}
+
+pub fn Fraction.new(numerator: Int, denominator: Int = 1) -> Fraction fails FractionError {
+  if numerator < 0 or denominator < 0 { fail :negative }
+  Fraction.from_big(Nat.from_u64(u64(numerator)), Nat.from_u64(u64(denominator)))
+}
+
+pub fn Fraction.from_big(numerator: Nat, denominator: Nat) -> Fraction fails FractionError {
+  if denominator.is_zero() { fail :zero_denominator }
+  reduced(numerator, denominator)
+}
+
+// Reads "2", "1/3" or "0.25". A decimal is taken exactly as it's written, so "0.333" isn't a third.
+pub fn Fraction.parse(text: Str) -> Fraction fails FractionError {
+  (numerator, denominator) = parse_terms(text) else fail :malformed(text)
+  Fraction.from_big(numerator, denominator)
+}
+
+fn parse_terms(text: Str) -> (Nat, Nat)? {
+  if text.cut('/') is (above, some(below)) { return (try digits(above), try digits(below)) }
+  if text.cut('.') is (whole, some(places)) {
+    return (try digits(whole + places), Nat.from_u64(10).pow(places.size))
+  }
+
+  (try digits(text), Nat.from_u64(1))
+}
+
+fn digits(text: Str) -> Nat? { Nat.parse_decimal(text, max_digits: text.size) }
+
+pub fn reduced(numerator: Nat, denominator: Nat) -> Fraction {
+  require not denominator.is_zero()
+
+  common = numerator.gcd(denominator)
+  Fraction {
+    numerator: divide_exactly(numerator, common),
+    denominator: divide_exactly(denominator, common),
+  }
+}
+
+fn divide_exactly(number: Nat, divisor: Nat) -> Nat {
+  claim result.value() * divisor.value() == number.value() and divisor.value() > 0
+
+  division = number.div_rem(divisor) else panic("the divisor isn't 0")
+  if not division.remainder.is_zero() { panic("the divisor is a factor of the number") }
+  division.quotient
+}
