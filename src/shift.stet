@@ -1,0 +1,49 @@
+// One step of the rounding: a random shift around a cycle, which changes nothing on average.
+
+import big { Nat }
+import ./coin { Coin }
+import ./network { Arc, Slack }
+
+// Shifts the amounts forward or backward around the cycle, until some edge on it is whole. The
+// longer shift is the less likely one, in just the proportion that makes the two cancel.
+pub fn shift_fairly<E>(edit slacks: [Slack], cycle: [Arc], toss: fn(Coin) -> Bool fails E) fails E {
+  forward = room_around(slacks, cycle, is_forward: true)
+  backward = room_around(slacks, cycle, is_forward: false)
+  if toss(Coin { heads: backward, total: forward.add(backward) }) {
+    shift(edit slacks, cycle, true, forward)
+  } else {
+    shift(edit slacks, cycle, false, backward)
+  }
+}
+
+// Returns the longest shift that takes no edge past a whole number.
+fn room_around(slacks: [Slack], cycle: [Arc], is_forward: Bool) -> Nat {
+  var tightest = cycle[0]
+  for arc in cycle[1..] {
+    if room(slacks, arc, is_forward).compare(room(slacks, tightest, is_forward)) < 0 {
+      tightest = arc
+    }
+  }
+
+  room(slacks, tightest, is_forward)
+}
+
+fn room(slacks: [Slack], arc: Arc, is_forward: Bool) -> read Nat {
+  if arc.raises == is_forward { slacks[arc.edge].up } else { slacks[arc.edge].down }
+}
+
+fn shift(edit slacks: [Slack], cycle: [Arc], is_forward: Bool, amount: Nat) {
+  for arc in cycle {
+    edit slack = slacks[arc.edge]
+    if arc.raises == is_forward {
+      transfer(edit slack.up, edit slack.down, amount)
+    } else {
+      transfer(edit slack.down, edit slack.up, amount)
+    }
+  }
+}
+
+fn transfer(edit from: Nat, edit to: Nat, amount: Nat) {
+  from = from.checked_sub(amount) else panic("a shift fits every edge of its cycle")
+  to = to.add(amount)
+}
