@@ -2,7 +2,70 @@
 
 pub module
 
+import ./src/assignment
 import ./src/fraction
+import ./src/network { Network }
+import ./src/promises { Promises }
+import ./src/refusal
+import ./src/rounding
+import ./src/share
+import ./src/wiring
 
+pub type Assignment = assignment.Assignment
+pub type Award = assignment.Award
 pub type Fraction = fraction.Fraction
 pub type FractionError = fraction.FractionError
+pub type Refusal = refusal.Refusal
+pub type Share = share.Share
+
+// Shares that have been accepted, and are ready for any number of draws.
+pub type Table { promises: Promises, network: Network }
+
+// Makes a table from shares in any order. A cell that has none is promised nothing.
+pub fn Table.new(claimant_count: Size, item_count: Size, shares: [Share]) -> Table fails Refusal {
+  ordered = shares.sorted_by(each => (each.claimant, each.item))
+  for at, Share { claimant, item, .. } in ordered {
+    if not 0 <= claimant < claimant_count { fail :unknown_claimant(claimant) }
+    if not 0 <= item < item_count { fail :unknown_item(item) }
+    if at > 0 and ordered[at - 1].claimant == claimant and ordered[at - 1].item == item {
+      fail :repeated_share(claimant, item)
+    }
+  }
+
+  // Shares of 0 are dropped so that listing them or not makes no difference to a draw.
+  promises = Promises.of(ordered.filter(each => not each.amount.numerator.is_zero()))
+  Table { network: wiring.network_for(promises), promises }
+}
+
+// Makes a table that has a row for each claimant, with that claimant's share of each item.
+pub fn Table.from_rows(rows: [List<Fraction>]) -> Table fails Refusal {
+  item_count = rows.first()?.size else 0
+  var shares = List<Share>()
+  for claimant, row in rows {
+    if row.size != item_count { fail :uneven_row(claimant) }
+    for item, amount in row { shares.push(Share { claimant, item, amount }) }
+  }
+
+  Table.new(rows.size, item_count, shares)
+}
+
+// Draws one assignment. If the bits are fair and independent, each cell's expected count is exactly
+// its share. The same table and bits always give the same assignment.
+//
+// No number of bits is always enough, since a third has no end in binary. If `next_bit` fails, so
+// does the draw.
+pub fn Table.draw<E>(self, next_bit: fn() -> Bool fails E) -> Assignment fails E {
+  @assignment(rounding.round(@network, coin => coin.toss(next_bit)))
+}
+
+// Returns the assignment in which just these edges of the network are rounded up.
+fn Table.assignment(self, is_up: [Bool]) -> Assignment {
+  var awards = List<Award>(), edge = 0
+  for part, total in @promises.parts {
+    count = total.whole + Int(is_up[edge])
+    if count > 0 and part is :cell(claimant, item) { awards.push(Award { claimant, item, count }) }
+    edge += 1
+  }
+
+  Assignment { awards }
+}

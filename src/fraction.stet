@@ -63,6 +63,16 @@ pub fn reduced(numerator: Nat, denominator: Nat) -> Fraction {
   }
 }
 
+// Returns the least denominator over which this fraction and `1 / other` can both be written.
+pub fn Fraction.common_denominator(self, other: Nat) -> Nat {
+  other.mul(divide_exactly(@denominator, @denominator.gcd(other)))
+}
+
+// Returns the fraction's numerator over a multiple of its denominator.
+pub fn Fraction.numerator_over(self, denominator: Nat) -> Nat {
+  @numerator.mul(divide_exactly(denominator, @denominator))
+}
+
 fn divide_exactly(number: Nat, divisor: Nat) -> Nat {
   claim result.value() * divisor.value() == number.value() and divisor.value() > 0
 

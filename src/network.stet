@@ -21,8 +21,8 @@ pub type Network {
   pub readonly exits: List<List<Arc>>,
 }
 
-pub fn Network.new(node_count: Size, take denominator: Nat) -> Network {
-  Network { denominator, slacks: [], exits: List.filled(node_count, List<Arc>()) }
+pub fn Network.new(take denominator: Nat) -> Network {
+  Network { denominator, slacks: [], exits: [] }
 }
 
 // Adds an edge that carries `remainder` units more than a whole number. Edges are numbered in the
@@ -31,6 +31,7 @@ pub fn Network.add_edge(edit self, from: Size, to: Size, take remainder: Nat) {
   up = @denominator.checked_sub(remainder) else panic("a remainder is less than its denominator")
   slack = Slack { down: remainder, up }
   if not slack.is_whole() {
+    @exits.grow_to(max(from, to) + 1, List<Arc>())
     @exits[from].push(Arc { edge: @slacks.size, to, raises: true })
     @exits[to].push(Arc { edge: @slacks.size, to: from, raises: false })
   }

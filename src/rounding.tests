@@ -1,14 +1,14 @@
 import big { Nat }
 
 // Each edge is (from, to, sixths).
-fn network_of(node_count: Size, edges: [(Size, Size, u64)]) -> Network {
-  var network = Network.new(node_count, Nat.from_u64(6))
+fn network_of(edges: [(Size, Size, u64)]) -> Network {
+  var network = Network.new(Nat.from_u64(6))
   for (from, to, sixths) in edges { network.add_edge(from, to, Nat.from_u64(sixths % 6)) }
   network
 }
 
 test "a single cycle goes up or down as one, on a coin that's as biased as its amount" {
-  network = network_of(3, [(0, 1, 2), (1, 2, 2), (2, 0, 2)])
+  network = network_of([(0, 1, 2), (1, 2, 2), (2, 0, 2)])
   is_heads = each(true, false)
 
   var coins = List<Coin>()
@@ -24,7 +24,7 @@ test "a single cycle goes up or down as one, on a coin that's as biased as its a
 }
 
 test "a whole network needs no toss" {
-  network = network_of(2, [(0, 1, 6), (1, 0, 6)])
+  network = network_of([(0, 1, 6), (1, 0, 6)])
   expect round(network, _ => panic("no toss")) == [false, false]
 }
 
@@ -41,7 +41,7 @@ test "every node stays in balance" (amounts: List<(Node, Node, Node, u8)>, tosse
 
   edges = sixths.map((ends, amount) => (ends.0, ends.1, amount))
   var left = tosses
-  is_up = round(network_of(5, edges), _ => {
+  is_up = round(network_of(edges), _ => {
     left >>= 1
     left % 2 == 1
   })

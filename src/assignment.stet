@@ -1,0 +1,17 @@
+// A whole outcome: who gets how many of what.
+
+pub data Award { claimant: Int, item: Int, count: Int }
+
+// The awards are in order of claimant and then item, and each has a count of at least 1.
+pub data Assignment { awards: List<Award> }
+
+// Returns what this claimant gets.
+pub fn Assignment.awards_to(self, claimant: Int) -> [Award] {
+  rest = @awards[@awards.partition_point(award => award.claimant < claimant)..]
+  rest[..rest.partition_point(award => award.claimant == claimant)]
+}
+
+// Returns how many of this item the claimant gets.
+pub fn Assignment.count(self, claimant: Int, item: Int) -> Int {
+  @awards_to(claimant).first_where(award => award.item == item)?.count else 0
+}

@@ -1,0 +1,55 @@
+import lottery { Award, Fraction, Share, Table }
+import ./helpers { draw_with_seed, rows_of }
+
+data OutOfBits {}
+
+fn thirds() -> Table {
+  Table.from_rows(rows_of(["1/3 1/3 1/3", "1/3 1/3 1/3", "1/3 1/3 1/3"]))
+}
+
+fn half(claimant: Int, item: Int) -> Share { Share { claimant, item, amount: Fraction(1, 2) } }
+
+test "three people get three different rooms" (seed: Int) {
+  awards = draw_with_seed(thirds(), seed).awards
+  expect awards.map(award => (award.claimant, award.count)) == [(0, 1), (1, 1), (2, 1)]
+  expect awards.map(award => award.item).sorted() == [0, 1, 2]
+}
+
+test "whole shares are handed out without a bit" {
+  drawn = Table.from_rows(rows_of(["2 0 1", "0 0 0", "0 7 0"])).draw(() => panic("no bit"))
+  expect drawn.awards_to(0).map(award => (award.item, award.count)) == [(0, 2), (2, 1)]
+  expect drawn.awards_to(1).is_empty()
+  expect drawn.awards_to(2) == [Award { claimant: 2, item: 1, count: 7 }]
+  expect drawn.count(2, 1) == 7 and drawn.count(2, 2) == 0 and drawn.count(9, 0) == 0
+}
+
+test "an empty table hands out nothing" {
+  expect draw_with_seed(Table.from_rows([]), 0).awards.is_empty()
+  expect draw_with_seed(Table.from_rows(rows_of(["", ""])), 0).awards.is_empty()
+  expect draw_with_seed(Table(1 << 50, 1 << 50, []), 0).awards.is_empty()
+}
+
+test "a draw fails when its bits do" {
+  expect thirds().draw(() => fail OutOfBits {}) fails OutOfBits {}
+}
+
+test "neither the shares' order nor shares of 0 affect a draw" (seed: Int) {
+  dense = Table.from_rows(rows_of(["0 1/2 1/2", "1/2 0 1/2", "1/2 1/2 0"]))
+  sparse = Table(3, 3, [half(2, 1), half(0, 2), half(1, 0), half(2, 0), half(0, 1), half(1, 2)])
+  expect draw_with_seed(dense, seed) == draw_with_seed(sparse, seed)
+}
+
+expect Table.from_rows(rows_of(["1 0", "1"])) fails :uneven_row(1)
+expect Table(2, 3, [half(2, 0)]) fails :unknown_claimant(2)
+expect Table(2, 3, [half(-1, 0)]) fails :unknown_claimant(-1)
+expect Table(2, 3, [half(0, 3)]) fails :unknown_item(3)
+expect Table(2, 3, [half(0, -1)]) fails :unknown_item(-1)
+expect Table(2, 3, [half(1, 2), half(0, 0), half(1, 2)]) fails :repeated_share(1, 2)
+
+test "a total may reach the largest Int, but not pass it" {
+  most = "{Int.max_value()}"
+  expect draw_with_seed(Table.from_rows(rows_of([most])), 0).count(0, 0) == Int.max_value()
+  expect Table.from_rows(rows_of(["{most}.5"])) fails :too_large
+  expect Table.from_rows(rows_of(["{most} 1/2"])) fails :too_large
+  expect Table.from_rows(rows_of([most, "1"])) fails :too_large
+}

@@ -1,0 +1,19 @@
+import lottery { Assignment, Fraction, Table }
+import random
+
+// Each row is written like "1/2 0 1/2".
+pub fn rows_of(lines: [Str]) -> List<List<Fraction>> {
+  var rows = List<List<Fraction>>()
+  for line in lines {
+    var row = List<Fraction>()
+    for word in line.words() { row.push(Fraction.parse(word)) }
+    rows.push(row)
+  }
+
+  rows
+}
+
+pub fn draw_with_seed(table: Table, seed: Int) -> Assignment {
+  var rng = random.new(seed)
+  table.draw(() => rng.below(2) == 1)
+}
