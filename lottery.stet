@@ -6,39 +6,45 @@ import ./src/assignment
 import ./src/fraction
 import ./src/network { Network }
 import ./src/promises { Promises }
+import ./src/quota
 import ./src/refusal
 import ./src/rounding
 import ./src/share
+import ./src/validation
 import ./src/wiring
 
 pub type Assignment = assignment.Assignment
 pub type Award = assignment.Award
 pub type Fraction = fraction.Fraction
 pub type FractionError = fraction.FractionError
+pub type Group = quota.Group
+pub type Quota = quota.Quota
 pub type Refusal = refusal.Refusal
 pub type Share = share.Share
 
-// Shares that have been accepted, and are ready for any number of draws.
+// Shares and quotas that have been accepted, and are ready for any number of draws.
 pub type Table { promises: Promises, network: Network }
 
 // Makes a table from shares in any order. A cell that has none is promised nothing.
-pub fn Table.new(claimant_count: Size, item_count: Size, shares: [Share]) -> Table fails Refusal {
+pub fn Table.new(
+  claimant_count: Size,
+  item_count: Size,
+  shares: [Share],
+  quotas: [Quota] = [],
+) -> Table fails Refusal {
   ordered = shares.sorted_by(each => (each.claimant, each.item))
-  for at, Share { claimant, item, .. } in ordered {
-    if not 0 <= claimant < claimant_count { fail :unknown_claimant(claimant) }
-    if not 0 <= item < item_count { fail :unknown_item(item) }
-    if at > 0 and ordered[at - 1].claimant == claimant and ordered[at - 1].item == item {
-      fail :repeated_share(claimant, item)
-    }
-  }
+  shape = validation.Shape { claimant_count, item_count }
+  shape.check_shares(ordered)
+  shape.check_quotas(quotas)
+  nesting = validation.nest_groups(quotas)
 
   // Shares of 0 are dropped so that listing them or not makes no difference to a draw.
-  promises = Promises.of(ordered.filter(each => not each.amount.numerator.is_zero()))
-  Table { network: wiring.network_for(promises), promises }
+  promises = Promises.of(ordered.filter(each => not each.amount.numerator.is_zero()), quotas)
+  Table { network: wiring.network_for(promises, quotas, nesting), promises }
 }
 
 // Makes a table that has a row for each claimant, with that claimant's share of each item.
-pub fn Table.from_rows(rows: [List<Fraction>]) -> Table fails Refusal {
+pub fn Table.from_rows(rows: [List<Fraction>], quotas: [Quota] = []) -> Table fails Refusal {
   item_count = rows.first()?.size else 0
   var shares = List<Share>()
   for claimant, row in rows {
@@ -46,7 +52,7 @@ pub fn Table.from_rows(rows: [List<Fraction>]) -> Table fails Refusal {
     for item, amount in row { shares.push(Share { claimant, item, amount }) }
   }
 
-  Table.new(rows.size, item_count, shares)
+  Table.new(rows.size, item_count, shares, quotas)
 }
 
 // Draws one assignment. If the bits are fair and independent, each cell's expected count is exactly

@@ -64,12 +64,12 @@ pub fn reduced(numerator: Nat, denominator: Nat) -> Fraction {
 }
 
 // Returns the least denominator over which this fraction and `1 / other` can both be written.
-pub fn Fraction.common_denominator(self, other: Nat) -> Nat {
+internal fn Fraction.common_denominator(self, other: Nat) -> Nat {
   other.mul(divide_exactly(@denominator, @denominator.gcd(other)))
 }
 
 // Returns the fraction's numerator over a multiple of its denominator.
-pub fn Fraction.numerator_over(self, denominator: Nat) -> Nat {
+internal fn Fraction.numerator_over(self, denominator: Nat) -> Nat {
   @numerator.mul(divide_exactly(denominator, @denominator))
 }
 

@@ -1,6 +1,7 @@
 // The exact totals that a table promises.
 
 import big { Nat }
+import ./quota { Quota }
 import ./refusal { Refusal }
 import ./share { Part, Share, parts_at }
 
@@ -12,15 +13,25 @@ pub data Promises {
   denominator: Nat,
   // A part that's left out is promised nothing.
   parts: Map<Part, Total>,
+  // The total of each quota's group.
+  groups: List<Total>,
 }
 
-pub fn Promises.of(shares: [Share]) -> Promises fails Refusal {
+pub fn Promises.of(shares: [Share], quotas: [Quota]) -> Promises fails Refusal {
   var denominator = Nat.from_u64(1)
   for share in shares { denominator = share.amount.common_denominator(denominator) }
 
-  var parts = Map<Part, Total>()
-  for part, units in tally(shares, denominator) { parts[part] = Total.of(units, denominator) }
-  Promises { denominator, parts }
+  sums = tally(shares, denominator)
+  var parts = Map<Part, Total>(), groups = List<Total>()
+  for part, units in sums { parts[part] = Total.of(units, denominator) }
+  for index, quota in quotas {
+    total = Total.of(sum_over(quota.group.parts(), sums), denominator)
+    if total.whole < quota.at_least { fail :under_quota(index) }
+    if quota.at_most is some(most) and total.ceiling() > most { fail :over_quota(index) }
+    groups.push(total)
+  }
+
+  Promises { denominator, parts, groups }
 }
 
 // Adds up each part's shares, in units of `1 / denominator`.
@@ -36,6 +47,17 @@ fn tally(shares: [Share], denominator: Nat) -> Map<Part, Nat> {
 
   sums
 }
+
+fn sum_over(parts: [Part], sums: Map<Part, Nat>) -> Nat {
+  var sum = Nat.zero()
+  for part in parts {
+    if sums.get(part) is some(units) { sum = sum.add(units) }
+  }
+
+  sum
+}
+
+fn Total.ceiling(self) -> Int { @whole + Int(not @remainder.is_zero()) }
 
 fn Total.of(units: Nat, denominator: Nat) -> Total fails Refusal {
   division = units.div_rem(denominator) else panic("a denominator isn't 0")

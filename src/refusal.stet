@@ -1,11 +1,15 @@
-// Why a table can't be made into a lottery.
+// Why a table can't be made into a lottery. A quota is named by its position in the list.
 
 pub type Refusal =
   | uneven_row(Int)  // This row's length differs from the first row's.
   | unknown_claimant(Int)
   | unknown_item(Int)
   | repeated_share(Int, Int)  // This claimant has two shares of this item.
-  | too_large                 // A total doesn't fit in an Int once it's rounded up.
+  | repeated_member(Int)  // This quota's group lists a claimant or an item twice.
+  | overlapping_quotas(Int, Int)  // These two are on one side, and overlap without nesting.
+  | under_quota(Int)  // The shares in this quota's group add up to less than `at_least`.
+  | over_quota(Int)  // They add up to more than `at_most`.
+  | too_large  // A total doesn't fit in an Int once it's rounded up.
 
 pub Refusal is Shown {
   fn text(self) -> Text {
@@ -14,6 +18,10 @@ pub Refusal is Shown {
       :unknown_claimant(claimant) => "the table has no claimant {claimant}"
       :unknown_item(item) => "the table has no item {item}"
       :repeated_share(claimant, item) => "claimant {claimant} has two shares of item {item}"
+      :repeated_member(quota) => "quota {quota} lists a member twice"
+      :overlapping_quotas(first, second) => "quotas {first} and {second} overlap without nesting"
+      :under_quota(quota) => "the shares add up to less than quota {quota} requires"
+      :over_quota(quota) => "the shares add up to more than quota {quota} allows"
       :too_large => "some shares add up to more than {Int.max_value()}"
     }
   }

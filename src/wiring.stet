@@ -1,32 +1,57 @@
 // Lays a table out as a network, with an edge for each total that it promises.
 //
-// Amounts flow from a hub to the rows, through the cells to the columns, and back to the hub. So a
-// node is in balance just when its total is the sum of its cells. A cycle through the hub is a path
-// between two totals that aren't whole.
+// Amounts flow from a hub down through the claimants' side, from each group to those inside it,
+// across the cells, and up through the items' side back to the hub. So a node is in balance just
+// when its total is the sum of its cells. A cycle through the hub is a path between two outermost
+// totals that aren't whole.
 
+import ./nesting { Nesting }
 import ./network { Network }
 import ./promises { Promises }
+import ./quota { Group, Quota, Side }
 import ./share { Part }
 
-type Node = hub | row(Int) | column(Int)
+type Node = hub | row(Int) | column(Int) | group(Size)
+type Groups = Nesting<(Side, Part)>
 
-// The edges are in the order of `promises.parts`.
-pub fn network_for(promises: Promises) -> Network {
+// The edges are in the order of `promises.parts`, and then of the quotas.
+pub fn network_for(promises: Promises, quotas: [Quota], groups: Groups) -> Network {
   var network = Network.new(promises.denominator), numbers = Map<Node, Size>()
   for part, total in promises.parts {
-    (from, to) = ends_of(part)
+    (from, to) = ends_of_part(part, groups)
+    network.add_edge(number_of(edit numbers, from), number_of(edit numbers, to), total.remainder)
+  }
+
+  for index, total in promises.groups {
+    (from, to) = ends_of_group(index, quotas[index].group, groups)
     network.add_edge(number_of(edit numbers, from), number_of(edit numbers, to), total.remainder)
   }
 
   network
 }
 
-fn ends_of(part: Part) -> (Node, Node) {
+fn ends_of_part(part: Part, groups: Groups) -> (Node, Node) {
+  above = groups.holders.get((:claimants, part))
+  below = groups.holders.get((:items, part))
   match part {
-    :row(claimant) => (:hub, :row(claimant))
-    :cell(claimant, item) => (:row(claimant), :column(item))
-    :column(item) => (:column(item), :hub)
+    :row(claimant) => (group_or(above, :hub), :row(claimant))
+    :cell(claimant, item) => (group_or(above, :row(claimant)), group_or(below, :column(item)))
+    :column(item) => (:column(item), group_or(below, :hub))
   }
+}
+
+fn ends_of_group(index: Size, group: Group, groups: Groups) -> (Node, Node) {
+  parent = groups.parents[index]
+  match group {
+    :claimants(_) => (group_or(parent, :hub), :group(index))
+    :items_for(claimant, _) => (group_or(parent, :row(claimant)), :group(index))
+    :claimants_for(item, _) => (:group(index), group_or(parent, :column(item)))
+    :items(_) => (:group(index), group_or(parent, :hub))
+  }
+}
+
+fn group_or(index: Size?, otherwise: Node) -> Node {
+  if index is some(group) { :group(group) } else { otherwise }
 }
 
 fn number_of(edit numbers: Map<Node, Size>, node: Node) -> Size {
