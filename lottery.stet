@@ -10,6 +10,7 @@ import ./src/quota
 import ./src/refusal
 import ./src/rounding
 import ./src/share
+import ./src/timeline
 import ./src/validation
 import ./src/wiring
 
@@ -18,6 +19,7 @@ pub type Award = assignment.Award
 pub type Fraction = fraction.Fraction
 pub type FractionError = fraction.FractionError
 pub type Group = quota.Group
+pub type Outcome = assignment.Outcome
 pub type Quota = quota.Quota
 pub type Refusal = refusal.Refusal
 pub type Share = share.Share
@@ -62,6 +64,19 @@ pub fn Table.from_rows(rows: [List<Fraction>], quotas: [Quota] = []) -> Table fa
 // does the draw.
 pub fn Table.draw<E>(self, next_bit: fn() -> Bool fails E) -> Assignment fails E {
   @assignment(rounding.round(@network, coin => coin.toss(next_bit)))
+}
+
+// Lists a lottery whose average is exactly the table. Its chances are positive and add up to 1.
+// There's at most one more outcome than there are fractional shares, and never more than the
+// shares' common denominator. It needn't be the lottery that `draw` follows.
+pub fn Table.outcomes(self) -> List<Outcome> {
+  var outcomes = List<Outcome>()
+  timeline.split(@network, (is_up, weight) => {
+    chance = fraction.reduced(weight, @promises.denominator)
+    outcomes.push(Outcome { chance, assignment: @assignment(is_up) })
+  })
+
+  outcomes
 }
 
 // Returns the assignment in which just these edges of the network are rounded up.

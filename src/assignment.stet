@@ -1,9 +1,13 @@
 // A whole outcome: who gets how many of what.
 
+import ./fraction { Fraction }
+
 pub data Award { claimant: Int, item: Int, count: Int }
 
 // The awards are in order of claimant and then item, and each has a count of at least 1.
 pub data Assignment { awards: List<Award> }
+
+pub data Outcome { chance: Fraction, assignment: Assignment }
 
 // Returns what this claimant gets.
 pub fn Assignment.awards_to(self, claimant: Int) -> [Award] {
