@@ -3,6 +3,7 @@
 pub module
 
 import ./src/assignment
+import ./src/audit
 import ./src/fraction
 import ./src/network { Network }
 import ./src/promises { Promises }
@@ -76,6 +77,7 @@ pub fn Table.outcomes(self) -> List<Outcome> {
     outcomes.push(Outcome { chance, assignment: @assignment(is_up) })
   })
 
+  if not audit.averages_to_shares(outcomes, @promises) { panic("the lottery isn't the table") }
   outcomes
 }
 
@@ -88,5 +90,6 @@ fn Table.assignment(self, is_up: [Bool]) -> Assignment {
     edge += 1
   }
 
+  if not audit.keeps_totals(awards, @promises) { panic("the rounding broke a promised total") }
   Assignment { awards }
 }

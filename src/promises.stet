@@ -8,13 +8,15 @@ import ./share { Part, Share, parts_at }
 // Stands for `whole + remainder / denominator`, where the denominator is the table's.
 pub data Total { whole: Int, remainder: Nat }
 
+pub data GroupTotal { parts: List<Part>, total: Total }
+
 pub data Promises {
   // The shares' least common denominator.
   denominator: Nat,
   // A part that's left out is promised nothing.
   parts: Map<Part, Total>,
-  // The total of each quota's group.
-  groups: List<Total>,
+  // One for each quota.
+  groups: List<GroupTotal>,
 }
 
 pub fn Promises.of(shares: [Share], quotas: [Quota]) -> Promises fails Refusal {
@@ -22,13 +24,14 @@ pub fn Promises.of(shares: [Share], quotas: [Quota]) -> Promises fails Refusal {
   for share in shares { denominator = share.amount.common_denominator(denominator) }
 
   sums = tally(shares, denominator)
-  var parts = Map<Part, Total>(), groups = List<Total>()
+  var parts = Map<Part, Total>(), groups = List<GroupTotal>()
   for part, units in sums { parts[part] = Total.of(units, denominator) }
   for index, quota in quotas {
-    total = Total.of(sum_over(quota.group.parts(), sums), denominator)
+    members = quota.group.parts()
+    total = Total.of(sum_over(members, sums), denominator)
     if total.whole < quota.at_least { fail :under_quota(index) }
     if quota.at_most is some(most) and total.ceiling() > most { fail :over_quota(index) }
-    groups.push(total)
+    groups.push(GroupTotal { parts: members, total })
   }
 
   Promises { denominator, parts, groups }
@@ -55,6 +58,10 @@ fn sum_over(parts: [Part], sums: Map<Part, Nat>) -> Nat {
   }
 
   sum
+}
+
+pub fn Total.units(self, denominator: Nat) -> Nat {
+  Nat.from_u64(u64(@whole)).mul(denominator).add(@remainder)
 }
 
 fn Total.ceiling(self) -> Int { @whole + Int(not @remainder.is_zero()) }

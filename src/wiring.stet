@@ -7,7 +7,7 @@
 
 import ./nesting { Nesting }
 import ./network { Network }
-import ./promises { Promises }
+import ./promises { GroupTotal, Promises }
 import ./quota { Group, Quota, Side }
 import ./share { Part }
 
@@ -22,7 +22,7 @@ pub fn network_for(promises: Promises, quotas: [Quota], groups: Groups) -> Netwo
     network.add_edge(number_of(edit numbers, from), number_of(edit numbers, to), total.remainder)
   }
 
-  for index, total in promises.groups {
+  for index, GroupTotal { total, .. } in promises.groups {
     (from, to) = ends_of_group(index, quotas[index].group, groups)
     network.add_edge(number_of(edit numbers, from), number_of(edit numbers, to), total.remainder)
   }
