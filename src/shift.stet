@@ -33,7 +33,12 @@ fn room(slacks: [Slack], arc: Arc, is_forward: Bool) -> read Nat {
 }
 
 fn shift(edit slacks: [Slack], cycle: [Arc], is_forward: Bool, amount: Nat) {
-  for arc in cycle {
+  spec distance = if is_forward { amount.value() } else { -amount.value() }
+  claim is_shifted(old slacks, slacks, cycle, distance)
+
+  for at, arc in cycle {
+    invariant is_shifted(old slacks, slacks, cycle[..at], distance)
+
     edit slack = slacks[arc.edge]
     if arc.raises == is_forward {
       transfer(edit slack.up, edit slack.down, amount)
@@ -44,6 +49,21 @@ fn shift(edit slacks: [Slack], cycle: [Arc], is_forward: Bool, amount: Nat) {
 }
 
 fn transfer(edit from: Nat, edit to: Nat, amount: Nat) {
+  claim from.value() == (old from).value() - amount.value()
+  claim to.value() == (old to).value() + amount.value()
+
   from = from.checked_sub(amount) else panic("a shift fits every edge of its cycle")
   to = to.add(amount)
+}
+
+// How many more times these arcs raise the edge than lower it.
+spec fn net_raises(arcs: [Arc], edge: Int) -> Int {
+  arcs.sum(arc => if arc.edge != edge { 0 } else if arc.raises { 1 } else { -1 })
+}
+
+spec fn is_shifted(before: [Slack], after: [Slack], arcs: [Arc], distance: Int) -> Bool {
+  after.size == before.size and every edge in 0..before.size {
+    after[edge].down.value() == before[edge].down.value() + distance * net_raises(arcs, edge)
+      and after[edge].up.value() == before[edge].up.value() - distance * net_raises(arcs, edge)
+  }
 }

@@ -1,0 +1,33 @@
+// Laws about several calls. This file is only here for its proofs, and users can't import it.
+
+import big { Nat }
+import ./src/coin { Coin }
+import ./src/network { Arc, Slack }
+import ./src/shift { shift_fairly }
+
+// Makes one step both ways. Weighted by the coin's two chances, the two results average to the
+// amount that the edge had before, and the edge stays between the same two whole numbers.
+pub fn shift_keeps_the_mean(slacks: [Slack], cycle: [Arc], edge: Size) -> ProofOnly<Bool> {
+  require edge < slacks.size
+  claim result
+
+  var on_heads = copy slacks, on_tails = copy slacks
+  var coin = Coin { heads: Nat.zero(), total: Nat.zero() }
+  shift_fairly(edit on_heads, cycle, offered => {
+    coin = offered
+    true
+  })
+
+  shift_fairly(edit on_tails, cycle, _ => false)
+
+  spec (heads, total) = (coin.heads.value(), coin.total.value())
+  proof_only(
+    heads <= total
+      and heads * on_heads[edge].down.value() + (total - heads) * on_tails[edge].down.value()
+        == total * slacks[edge].down.value()
+      and span(on_heads[edge]) == span(slacks[edge])
+      and span(on_tails[edge]) == span(slacks[edge])
+  )
+}
+
+spec fn span(slack: Slack) -> Int { slack.down.value() + slack.up.value() }
