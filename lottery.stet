@@ -10,6 +10,7 @@ import ./src/promises { Promises }
 import ./src/quota
 import ./src/refusal
 import ./src/rounding
+import ./src/rules
 import ./src/share
 import ./src/timeline
 import ./src/validation
@@ -35,14 +36,16 @@ pub fn Table.new(
   shares: [Share],
   quotas: [Quota] = [],
 ) -> Table fails Refusal {
+  claim if succeeds { is_permutation(result.promises.shares, shares) }
+  claim if succeeds { result.promises.quotas == quotas }
+
   ordered = shares.sorted_by(each => (each.claimant, each.item))
   shape = validation.Shape { claimant_count, item_count }
   shape.check_shares(ordered)
   shape.check_quotas(quotas)
   nesting = validation.nest_groups(quotas)
 
-  // Shares of 0 are dropped so that listing them or not makes no difference to a draw.
-  promises = Promises.of(ordered.filter(each => not each.amount.numerator.is_zero()), quotas)
+  promises = Promises.of(ordered, quotas)
   Table { network: wiring.network_for(promises, quotas, nesting), promises }
 }
 
@@ -64,6 +67,8 @@ pub fn Table.from_rows(rows: [List<Fraction>], quotas: [Quota] = []) -> Table fa
 // No number of bits is always enough, since a third has no end in binary. If `next_bit` fails, so
 // does the draw.
 pub fn Table.draw<E>(self, next_bit: fn() -> Bool fails E) -> Assignment fails E {
+  claim if succeeds { @allows(result) }
+
   @assignment(rounding.round(@network, coin => coin.toss(next_bit)))
 }
 
@@ -83,6 +88,8 @@ pub fn Table.outcomes(self) -> List<Outcome> {
 
 // Returns the assignment in which just these edges of the network are rounded up.
 fn Table.assignment(self, is_up: [Bool]) -> Assignment {
+  claim @allows(result)
+
   var awards = List<Award>(), edge = 0
   for part, total in @promises.parts {
     count = total.whole + Int(is_up[edge])
@@ -92,4 +99,10 @@ fn Table.assignment(self, is_up: [Bool]) -> Assignment {
 
   if not audit.keeps_totals(awards, @promises) { panic("the rounding broke a promised total") }
   Assignment { awards }
+}
+
+// Whether every total is rounded up or down, and every quota's limits are kept.
+pub spec fn Table.allows(self, drawn: Assignment) -> Bool {
+  rules.is_rounding(drawn.awards, @promises.shares, @promises.quotas, @promises.denominator.value())
+    and rules.keeps_limits(drawn.awards, @promises.quotas)
 }

@@ -1,6 +1,7 @@
 // Exact fractions of any size, for shares and chances.
 
 import big { Nat }
+import ./rules { is_measured, units_in }
 
 // A fraction that's 0 or more. It's kept in lowest terms, so `==` compares values.
 pub type Fraction { pub readonly numerator: Nat, pub readonly denominator: Nat }
@@ -70,6 +71,9 @@ internal fn Fraction.common_denominator(self, other: Nat) -> Nat {
 
 // Returns the fraction's numerator over a multiple of its denominator.
 internal fn Fraction.numerator_over(self, denominator: Nat) -> Nat {
+  claim is_measured(self, denominator.value())
+  claim result.value() == units_in(self, denominator.value())
+
   @numerator.mul(divide_exactly(denominator, @denominator))
 }
 

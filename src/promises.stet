@@ -3,30 +3,39 @@
 import big { Nat }
 import ./quota { Quota }
 import ./refusal { Refusal }
-import ./share { Part, Share, parts_at }
+import ./rules { covers, is_measured, is_within, parts_in, promised, promised_in }
+import ./share { Part, Share }
 
 // Stands for `whole + remainder / denominator`, where the denominator is the table's.
-pub data Total { whole: Int, remainder: Nat }
+pub data Total { whole: Int, remainder: Nat } where whole >= 0
 
 pub data GroupTotal { parts: List<Part>, total: Total }
 
-pub data Promises {
+pub type Promises {
   // The shares' least common denominator.
-  denominator: Nat,
+  pub readonly denominator: Nat,
   // A part that's left out is promised nothing.
-  parts: Map<Part, Total>,
+  pub readonly parts: Map<Part, Total>,
   // One for each quota.
-  groups: List<GroupTotal>,
+  pub readonly groups: List<GroupTotal>,
+  pub readonly shares: ProofOnly<List<Share>>,
+  pub readonly quotas: ProofOnly<List<Quota>>,
 }
+  claim @denominator.value() > 0
+  claim every share in @shares { is_measured(share.amount, @denominator.value()) }
+  claim are_part_totals(@parts, @shares, @denominator.value())
+  claim are_group_totals(@groups, @quotas, @shares, @denominator.value())
 
 pub fn Promises.of(shares: [Share], quotas: [Quota]) -> Promises fails Refusal {
-  var denominator = Nat.from_u64(1)
-  for share in shares { denominator = share.amount.common_denominator(denominator) }
+  claim if succeeds { result.shares == shares and result.quotas == quotas }
 
+  denominator = common_denominator(shares)
   sums = tally(shares, denominator)
-  var parts = Map<Part, Total>(), groups = List<GroupTotal>()
-  for part, units in sums { parts[part] = Total.of(units, denominator) }
+  parts = part_totals(sums, denominator)
+  var groups = List<GroupTotal>()
   for index, quota in quotas {
+    invariant are_group_totals(groups, quotas[..index], shares, denominator.value())
+
     members = quota.group.parts()
     total = Total.of(sum_over(members, sums), denominator)
     if total.whole < quota.at_least { fail :under_quota(index) }
@@ -34,24 +43,72 @@ pub fn Promises.of(shares: [Share], quotas: [Quota]) -> Promises fails Refusal {
     groups.push(GroupTotal { parts: members, total })
   }
 
-  Promises { denominator, parts, groups }
+  Promises { denominator, parts, groups, shares: proof_only(shares), quotas: proof_only(quotas) }
+}
+
+fn common_denominator(shares: [Share]) -> Nat {
+  var denominator = Nat.from_u64(1)
+  for share in shares { denominator = share.amount.common_denominator(denominator) }
+  if denominator.is_zero() { panic("a common denominator isn't 0") }
+  denominator
 }
 
 // Adds up each part's shares, in units of `1 / denominator`.
 fn tally(shares: [Share], denominator: Nat) -> Map<Part, Nat> {
+  claim every share in shares { is_measured(share.amount, denominator.value()) }
+  claim every part: Part {
+    units_at(result, part) == promised(shares, part, denominator.value())
+  }
+
   var sums = Map<Part, Nat>()
-  for share in shares {
-    units = share.amount.numerator_over(denominator)
-    for part in parts_at(share.claimant, share.item) {
-      edit sum = sums.get_or_insert(part, Nat.zero())
-      sum = sum.add(units)
+  for at, share in shares {
+    invariant every done in shares[..at] { is_measured(done.amount, denominator.value()) }
+    invariant every part: Part {
+      units_at(sums, part) == promised(shares[..at], part, denominator.value())
     }
+
+    units = share.amount.numerator_over(denominator)
+    prove every part: Part {
+      promised(shares[..at + 1], part, denominator.value())
+        == promised(shares[..at], part, denominator.value())
+          + if covers(part, share.claimant, share.item) { units.value() } else { 0 }
+    }
+
+    // A share of 0 gets no entries, so that listing it or not makes no difference to a draw.
+    if units.is_zero() { continue }
+    add_units(edit sums, :cell(share.claimant, share.item), units)
+    add_units(edit sums, :row(share.claimant), units)
+    add_units(edit sums, :column(share.item), units)
   }
 
   sums
 }
 
+pub fn add_units(edit sums: Map<Part, Nat>, part: Part, units: Nat) {
+  claim every other: Part {
+    units_at(sums, other)
+      == units_at(old sums, other) + if other == part { units.value() } else { 0 }
+  }
+
+  edit sum = sums.get_or_insert(part, Nat.zero())
+  sum = sum.add(units)
+}
+
+fn part_totals(sums: Map<Part, Nat>, denominator: Nat) -> Map<Part, Total> fails Refusal {
+  claim if succeeds {
+    every part: Part {
+      stands_for(result.get(part), units_at(sums, part), denominator.value())
+    }
+  }
+
+  var totals = Map<Part, Total>()
+  for part, units in sums { totals[part] = Total.of(units, denominator) }
+  totals
+}
+
 fn sum_over(parts: [Part], sums: Map<Part, Nat>) -> Nat {
+  claim result.value() == parts.sum(part => units_at(sums, part))
+
   var sum = Nat.zero()
   for part in parts {
     if sums.get(part) is some(units) { sum = sum.add(units) }
@@ -61,14 +118,51 @@ fn sum_over(parts: [Part], sums: Map<Part, Nat>) -> Nat {
 }
 
 pub fn Total.units(self, denominator: Nat) -> Nat {
+  claim result.value() == @whole * denominator.value() + @remainder.value()
+
   Nat.from_u64(u64(@whole)).mul(denominator).add(@remainder)
 }
 
 fn Total.ceiling(self) -> Int { @whole + Int(not @remainder.is_zero()) }
 
 fn Total.of(units: Nat, denominator: Nat) -> Total fails Refusal {
+  claim if succeeds { stands_for(result, units.value(), denominator.value()) }
+
   division = units.div_rem(denominator) else panic("a denominator isn't 0")
   whole = division.quotient.to_integer().to_int() else fail :too_large
   if whole == Int.max_value() and not division.remainder.is_zero() { fail :too_large }
   Total { whole, remainder: division.remainder }
+}
+
+// The claims above are written in these terms.
+
+pub spec fn units_at(sums: Map<Part, Nat>, part: Part) -> Int {
+  if sums.get(part) is some(units) { units.value() } else { 0 }
+}
+
+pub spec fn stands_for(entry: Total?, units: Int, denominator: Int) -> Bool {
+  total = entry else return units == 0
+  total.whole >= 0
+    and total.remainder.value() < denominator
+    and total.whole * denominator + total.remainder.value() == units
+}
+
+pub spec fn are_part_totals(totals: Map<Part, Total>, shares: [Share], denominator: Int) -> Bool {
+  every part: Part {
+    stands_for(totals.get(part), promised(shares, part, denominator), denominator)
+  }
+}
+
+pub spec fn are_group_totals(
+  groups: [GroupTotal],
+  quotas: [Quota],
+  shares: [Share],
+  denominator: Int,
+) -> Bool {
+  groups.size == quotas.size and every at, group in groups {
+    group.parts == parts_in(quotas[at].group)
+      and stands_for(group.total, promised_in(shares, group.parts, denominator), denominator)
+      and is_within(group.total.whole, quotas[at])
+      and (group.total.remainder.value() == 0 or is_within(group.total.whole + 1, quotas[at]))
+  }
 }

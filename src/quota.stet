@@ -1,5 +1,6 @@
 // Groups of cells whose totals an outcome has to respect.
 
+import ./rules { parts_in }
 import ./share { Part }
 
 // These are all the ways in which a set of cells can nest with the rows, or with the columns.
@@ -24,6 +25,8 @@ internal fn Group.side(self) -> Side {
 
 // Returns the rows, columns or cells that make up the group.
 internal fn Group.parts(self) -> List<Part> {
+  claim result == parts_in(self)
+
   match self {
     :claimants(claimants) => claimants.map(claimant => Part.row(claimant))
     :items_for(claimant, items) => items.map(item => Part.cell(claimant, item))

@@ -8,8 +8,3 @@ pub data Share { claimant: Int, item: Int, amount: Fraction }
 
 // A piece of a table. Each claimant has a row, and each item has a column.
 pub type Part = cell(Int, Int) | row(Int) | column(Int)
-
-// Returns the three parts that a cell counts toward.
-pub fn parts_at(claimant: Int, item: Int) -> [Part; 3] {
-  [:cell(claimant, item), :row(claimant), :column(item)]
-}

@@ -1,0 +1,82 @@
+// The spec's rules, in the terms that the claims use. Nothing here is compiled.
+//
+// Claims have no fractions, so amounts are counted in units of `1 / denominator`.
+
+import ./assignment { Award }
+import ./fraction { Fraction }
+import ./quota { Group, Quota }
+import ./share { Part, Share }
+
+pub spec fn covers(part: Part, claimant: Int, item: Int) -> Bool {
+  match part {
+    :cell(row, column) => row == claimant and column == item
+    :row(row) => row == claimant
+    :column(column) => column == item
+  }
+}
+
+// Whether the fraction is a whole number of units, so that `units_in` loses nothing.
+pub spec fn is_measured(fraction: Fraction, denominator: Int) -> Bool {
+  units_in(fraction, denominator) * fraction.denominator.value()
+    == fraction.numerator.value() * denominator
+}
+
+pub spec fn units_in(fraction: Fraction, denominator: Int) -> Int {
+  fraction.numerator.value() * denominator / max(fraction.denominator.value(), 1)
+}
+
+pub spec fn promised(shares: [Share], part: Part, denominator: Int) -> Int {
+  shares.sum(share => {
+    if covers(part, share.claimant, share.item) { units_in(share.amount, denominator) } else { 0 }
+  })
+}
+
+pub spec fn awarded(awards: [Award], part: Part) -> Int {
+  awards.sum(award => if covers(part, award.claimant, award.item) { award.count } else { 0 })
+}
+
+pub spec fn promised_in(shares: [Share], parts: [Part], denominator: Int) -> Int {
+  parts.sum(part => promised(shares, part, denominator))
+}
+
+pub spec fn awarded_in(awards: [Award], parts: [Part]) -> Int {
+  parts.sum(part => awarded(awards, part))
+}
+
+// A whole number that's less than 1 away from an amount is that amount rounded up or down.
+pub spec fn is_rounded(count: Int, units: Int, denominator: Int) -> Bool {
+  units - denominator < count * denominator < units + denominator
+}
+
+// Every cell, row, column and quota group gets its promised total rounded up or down.
+pub spec fn is_rounding(
+  awards: [Award],
+  shares: [Share],
+  quotas: [Quota],
+  denominator: Int,
+) -> Bool {
+  (every part: Part {
+    is_rounded(awarded(awards, part), promised(shares, part, denominator), denominator)
+  })
+    and every quota in quotas {
+      parts = parts_in(quota.group)
+      is_rounded(awarded_in(awards, parts), promised_in(shares, parts, denominator), denominator)
+    }
+}
+
+pub spec fn keeps_limits(awards: [Award], quotas: [Quota]) -> Bool {
+  every quota in quotas { is_within(awarded_in(awards, parts_in(quota.group)), quota) }
+}
+
+pub spec fn is_within(count: Int, quota: Quota) -> Bool {
+  quota.at_least <= count and if quota.at_most is some(most) { count <= most }
+}
+
+pub spec fn parts_in(group: Group) -> [Part] {
+  match group {
+    :claimants(rows) => rows.map(row => Part.row(row))
+    :items(columns) => columns.map(column => Part.column(column))
+    :items_for(row, columns) => columns.map(column => Part.cell(row, column))
+    :claimants_for(column, rows) => rows.map(row => Part.cell(row, column))
+  }
+}
