@@ -76,8 +76,13 @@ pub fn Table.draw<E>(self, next_bit: fn() -> Bool fails E) -> Assignment fails E
 // There's at most one more outcome than there are fractional shares, and never more than the
 // shares' common denominator. It needn't be the lottery that `draw` follows.
 pub fn Table.outcomes(self) -> List<Outcome> {
+  claim every outcome in result { @allows(outcome.assignment) }
+  claim rules.is_lottery_for(result, @promises.shares, @promises.denominator.value())
+
   var outcomes = List<Outcome>()
   timeline.split(@network, (is_up, weight) => {
+    invariant every outcome in outcomes { @allows(outcome.assignment) }
+
     chance = fraction.reduced(weight, @promises.denominator)
     outcomes.push(Outcome { chance, assignment: @assignment(is_up) })
   })

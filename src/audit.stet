@@ -2,8 +2,10 @@
 
 import big { Nat }
 import ./assignment { Award, Outcome }
-import ./promises { GroupTotal, Promises, Total }
-import ./rules { awarded, is_rounding, keeps_limits }
+import ./promises { GroupTotal, Promises, Total, add_units, units_at }
+import ./rules {
+  awarded, has_weight, is_lottery_for, is_rounding, keeps_limits, mean, promised, total_weight,
+}
 import ./share { Part }
 
 // Whether every cell, row, column and group gets its total rounded up or down.
@@ -61,24 +63,64 @@ spec fn is_near(count: Int, entry: Total?) -> Bool {
 
 // Whether the chances are positive and add up to 1, and each cell's mean is its share.
 pub fn averages_to_shares(outcomes: [Outcome], promises: Promises) -> Bool {
+  spec denominator = promises.denominator.value()
+  claim if result { is_lottery_for(outcomes, promises.shares, denominator) }
+
   var weights = Nat.zero(), means = Map<Part, Nat>()
-  for outcome in outcomes {
+  for at, outcome in outcomes {
+    invariant every done in outcomes[..at] { has_weight(done, denominator) }
+    invariant weights.value() == total_weight(outcomes[..at], denominator)
+    invariant every part: Part {
+      if part is :cell(_, _) {
+        units_at(means, part) == mean(outcomes[..at], part, denominator)
+      }
+    }
+
     weight = outcome.chance.numerator_over(promises.denominator)
     if weight.is_zero() { return false }
     weights = weights.add(weight)
     add_weighted(edit means, outcome.assignment.awards, weight)
   }
 
-  weights == promises.denominator
-    and means.all((part, _) => promises.parts.has(part))
-    and promises.parts.all((part, total) => {
-      part is not :cell(_, _) or means.get(part) == total.units(promises.denominator)
-    })
+  weights.compare(promises.denominator) == 0 and matches_cells(means, promises)
 }
 
 fn add_weighted(edit sums: Map<Part, Nat>, awards: [Award], weight: Nat) {
-  for award in awards {
-    edit sum = sums.get_or_insert(:cell(award.claimant, award.item), Nat.zero())
-    sum = sum.add(weight.mul(Nat.from_u64(u64(award.count))))
+  claim has_added(old sums, sums, awards, weight.value())
+
+  for at, award in awards {
+    invariant has_added(old sums, sums, awards[..at], weight.value())
+
+    units = weight.mul(Nat.from_u64(u64(award.count)))
+    add_units(edit sums, :cell(award.claimant, award.item), units)
   }
+}
+
+spec fn has_added(
+  before: Map<Part, Nat>,
+  after: Map<Part, Nat>,
+  awards: [Award],
+  weight: Int,
+) -> Bool {
+  every part: Part {
+    if part is :cell(_, _) {
+      units_at(after, part) == units_at(before, part) + weight * awarded(awards, part)
+    }
+  }
+}
+
+fn matches_cells(means: Map<Part, Nat>, promises: Promises) -> Bool {
+  spec denominator = promises.denominator.value()
+  claim if result {
+    every part: Part {
+      if part is :cell(_, _) {
+        units_at(means, part) == promised(promises.shares, part, denominator)
+      }
+    }
+  }
+
+  means.all((part, _) => promises.parts.has(part)) and promises.parts.all((part, total) => {
+    if part is not :cell(_, _) { return true }
+    means.get(part) is some(units) and units.compare(total.units(promises.denominator)) == 0
+  })
 }

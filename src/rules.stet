@@ -2,7 +2,7 @@
 //
 // Claims have no fractions, so amounts are counted in units of `1 / denominator`.
 
-import ./assignment { Award }
+import ./assignment { Award, Outcome }
 import ./fraction { Fraction }
 import ./quota { Group, Quota }
 import ./share { Part, Share }
@@ -70,6 +70,31 @@ pub spec fn keeps_limits(awards: [Award], quotas: [Quota]) -> Bool {
 
 pub spec fn is_within(count: Int, quota: Quota) -> Bool {
   quota.at_least <= count and if quota.at_most is some(most) { count <= most }
+}
+
+// The chances are positive and add up to 1, and each cell's mean is exactly its share.
+pub spec fn is_lottery_for(outcomes: [Outcome], shares: [Share], denominator: Int) -> Bool {
+  (every outcome in outcomes { has_weight(outcome, denominator) })
+    and total_weight(outcomes, denominator) == denominator
+    and every part: Part {
+      if part is :cell(_, _) {
+        mean(outcomes, part, denominator) == promised(shares, part, denominator)
+      }
+    }
+}
+
+pub spec fn has_weight(outcome: Outcome, denominator: Int) -> Bool {
+  is_measured(outcome.chance, denominator) and units_in(outcome.chance, denominator) > 0
+}
+
+pub spec fn total_weight(outcomes: [Outcome], denominator: Int) -> Int {
+  outcomes.sum(outcome => units_in(outcome.chance, denominator))
+}
+
+pub spec fn mean(outcomes: [Outcome], part: Part, denominator: Int) -> Int {
+  outcomes.sum(outcome => {
+    units_in(outcome.chance, denominator) * awarded(outcome.assignment.awards, part)
+  })
 }
 
 pub spec fn parts_in(group: Group) -> [Part] {
