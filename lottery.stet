@@ -37,7 +37,11 @@ pub fn Table.new(
   quotas: [Quota] = [],
 ) -> Table fails Refusal {
   claim if succeeds { is_permutation(result.promises.shares, shares) }
-  claim if succeeds { result.promises.quotas == quotas }
+  claim if succeeds {
+    result.promises.quotas == quotas and rules.are_nested(quotas)
+  }
+
+  claim if fails Refusal.overlapping_quotas(first, second) { rules.clash_at(quotas, first, second) }
 
   ordered = shares.sorted_by(each => (each.claimant, each.item))
   shape = validation.Shape { claimant_count, item_count }

@@ -28,6 +28,7 @@ pub type Promises {
 
 pub fn Promises.of(shares: [Share], quotas: [Quota]) -> Promises fails Refusal {
   claim if succeeds { result.shares == shares and result.quotas == quotas }
+  claim never fails Refusal.overlapping_quotas(_, _)
 
   denominator = common_denominator(shares)
   sums = tally(shares, denominator)
@@ -95,6 +96,7 @@ pub fn add_units(edit sums: Map<Part, Nat>, part: Part, units: Nat) {
 }
 
 fn part_totals(sums: Map<Part, Nat>, denominator: Nat) -> Map<Part, Total> fails Refusal {
+  claim succeeds or fails Refusal.too_large
   claim if succeeds {
     every part: Part {
       stands_for(result.get(part), units_at(sums, part), denominator.value())
@@ -126,6 +128,7 @@ pub fn Total.units(self, denominator: Nat) -> Nat {
 fn Total.ceiling(self) -> Int { @whole + Int(not @remainder.is_zero()) }
 
 fn Total.of(units: Nat, denominator: Nat) -> Total fails Refusal {
+  claim succeeds or fails Refusal.too_large
   claim if succeeds { stands_for(result, units.value(), denominator.value()) }
 
   division = units.div_rem(denominator) else panic("a denominator isn't 0")

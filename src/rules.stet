@@ -97,6 +97,27 @@ pub spec fn mean(outcomes: [Outcome], part: Part, denominator: Int) -> Int {
   })
 }
 
+// Whether two groups on the same side overlap without nesting. A group within one row or column
+// never does that with a group of whole ones, and has no parts in common with it.
+pub spec fn clash(a: Group, b: Group) -> Bool {
+  is_on_claimants_side(a) == is_on_claimants_side(b)
+    and (any part in parts_in(a) { parts_in(b).has(part) })
+    and (any part in parts_in(a) { not parts_in(b).has(part) })
+    and (any part in parts_in(b) { not parts_in(a).has(part) })
+}
+
+pub spec fn is_on_claimants_side(group: Group) -> Bool { group is :claimants(_) | :items_for(_, _) }
+
+pub spec fn are_nested(quotas: [Quota]) -> Bool {
+  every a in quotas {
+    every b in quotas { not clash(a.group, b.group) }
+  }
+}
+
+pub spec fn clash_at(quotas: [Quota], first: Int, second: Int) -> Bool {
+  0 <= first < second < quotas.size and clash(quotas[first].group, quotas[second].group)
+}
+
 pub spec fn parts_in(group: Group) -> [Part] {
   match group {
     :claimants(rows) => rows.map(row => Part.row(row))
