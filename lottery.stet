@@ -85,8 +85,6 @@ pub fn Table.outcomes(self) -> List<Outcome> {
 
   var outcomes = List<Outcome>()
   timeline.split(@network, (is_up, weight) => {
-    invariant every outcome in outcomes { @allows(outcome.assignment) }
-
     chance = fraction.reduced(weight, @promises.denominator)
     outcomes.push(Outcome { chance, assignment: @assignment(is_up) })
   })

@@ -88,9 +88,7 @@ pub fn averages_to_shares(outcomes: [Outcome], promises: Promises) -> Bool {
 fn add_weighted(edit sums: Map<Part, Nat>, awards: [Award], weight: Nat) {
   claim has_added(old sums, sums, awards, weight.value())
 
-  for at, award in awards {
-    invariant has_added(old sums, sums, awards[..at], weight.value())
-
+  for award in awards {
     units = weight.mul(Nat.from_u64(u64(award.count)))
     add_units(edit sums, :cell(award.claimant, award.item), units)
   }

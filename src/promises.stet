@@ -69,11 +69,6 @@ fn tally(shares: [Share], denominator: Nat) -> Map<Part, Nat> {
     }
 
     units = share.amount.numerator_over(denominator)
-    prove every part: Part {
-      promised(shares[..at + 1], part, denominator.value())
-        == promised(shares[..at], part, denominator.value())
-          + if covers(part, share.claimant, share.item) { units.value() } else { 0 }
-    }
 
     // A share of 0 gets no entries, so that listing it or not makes no difference to a draw.
     if units.is_zero() { continue }

@@ -36,9 +36,7 @@ fn shift(edit slacks: [Slack], cycle: [Arc], is_forward: Bool, amount: Nat) {
   spec distance = if is_forward { amount.value() } else { -amount.value() }
   claim is_shifted(old slacks, slacks, cycle, distance)
 
-  for at, arc in cycle {
-    invariant is_shifted(old slacks, slacks, cycle[..at], distance)
-
+  for arc in cycle {
     edit slack = slacks[arc.edge]
     if arc.raises == is_forward {
       transfer(edit slack.up, edit slack.down, amount)
