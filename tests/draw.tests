@@ -53,3 +53,15 @@ test "a total may reach the largest Int, but not pass it" {
   expect Table.from_rows(rows_of(["{most} 1/2"])) fails :too_large
   expect Table.from_rows(rows_of([most, "1"])) fails :too_large
 }
+
+// People may check a published draw years later, so a change to this answer is a breaking change.
+test "the same bits give the same draw" {
+  bits = "0110100110010110"
+  var used = 0
+  drawn = thirds().draw(() => {
+    used += 1
+    bits[used - 1] == '1'
+  })
+
+  expect drawn.awards.map(award => award.item) == [1, 2, 0]
+}
