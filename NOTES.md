@@ -19,3 +19,15 @@
 4. Quota groups on one side that overlap without nesting are refused, and nested ones never are.
 5. A listed lottery is short, and its chances are positive and add up to exactly 1.
 6. Anyone with the same table and the same bits gets the same draw.
+
+## Other rules
+- The order of the shares, and whether shares of 0 are listed, make no difference to a draw. The
+  order of the quotas may change which assignment some bits give, though not any cell's mean.
+- `outcomes` needn't list the same lottery that `draw` follows. Only their averages have to agree.
+- Groups that overlap without nesting are refused even if the cells that they share are all 0.
+- Equal groups count as nested, and a group may be empty.
+- A table is refused if it has two shares for one cell, rows of different lengths, a claimant or an
+  item that's out of range, or a group that lists a member twice.
+- Counts are Ints, so a table is refused if a cell, row, column or group rounds up past 2^63 - 1.
+- A fraction is never negative, and a decimal is taken as written: "0.333" isn't a third.
+- The total of the whole table is only kept rounded if a quota covers every claimant or every item.
