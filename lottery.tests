@@ -58,7 +58,7 @@ data OutOfBits {}
 
 // This goes through the public `draw`, so it also covers how the bits reach the coins.
 test "over every string of 24 bits, each cell's mean closes in on its share" {
-  example = Example { units: [[3, 4], [5, 1]], denominator: 7, groups: [] }
+  example = Example { units: [[3, 4], [5, 1]], denominator: 7, quotas: [] }
   table = example.table()
   var sums = [[0, 0], [0, 0]], undecided = 0, open: List<List<Bool>> = [[]]
   while open.pop() is some(bits) {

@@ -5,9 +5,10 @@ import lottery { Assignment, Fraction, Group, Quota, Table }
 import random { Rng }
 
 // Each share is `units[claimant][item] / denominator`.
-pub data Example { units: List<List<Int>>, denominator: Int, groups: List<Group> }
+pub data Example { units: List<List<Int>>, denominator: Int, quotas: List<Quota> }
 
-// Makes a table with up to `side` rows and columns. Its groups are nested on each side.
+// Makes a table with up to `side` rows and columns. Its groups are nested on each side, and its
+// shares keep their limits, often only just.
 pub fn Example.new(seed: Int, side: Int) -> Example {
   var rng = random.new(seed)
   (height, width) = (rng.between(1, side), rng.between(1, side))
@@ -28,7 +29,16 @@ pub fn Example.new(seed: Int, side: Int) -> Example {
   }
 
   rng.shuffle(edit groups)
-  Example { units, denominator, groups }
+  var example = Example { units, denominator, quotas: [] }
+  for group in groups {
+    total = example.promised(group)
+    var quota = Quota { group }
+    if rng.below(2) == 0 { quota.at_least = total / denominator - rng.below(2) }
+    if rng.below(2) == 0 { quota.at_most = total.ceil_div(denominator) + rng.below(2) }
+    example.quotas.push(quota)
+  }
+
+  example
 }
 
 fn nested_sets(edit rng: Rng, size: Int) -> List<List<Int>> {
@@ -54,7 +64,7 @@ pub fn Example.table(self) -> Table {
     rows.push(row)
   }
 
-  Table.from_rows(rows, @groups.map(group => Quota { group }))
+  Table.from_rows(rows, @quotas)
 }
 
 pub fn Example.cells(self) -> List<(Int, Int)> {
@@ -62,22 +72,32 @@ pub fn Example.cells(self) -> List<(Int, Int)> {
   List.filled_by(@units.size * width, at => (at / width, at % width))
 }
 
-// Whether each cell, row, column and group gets its total rounded up or down.
+// Returns the total of the group's shares, in units of `1 / denominator`.
+pub fn Example.promised(self, group: Group) -> Int {
+  @cells()
+    .filter(((row, column)) => covers(group, row, column))
+    .sum(((row, column)) => @units[row][column])
+}
+
+// Whether each cell, row, column and group gets its total rounded up or down, and keeps its limits.
+// The awards also have to be in order, with one for each cell that gets something.
 pub fn Example.allows(self, assignment: Assignment) -> Bool {
-  var groups = copy @groups
+  var quotas = copy @quotas
   for (row, column) in @cells() {
-    groups.extend([:items_for(row, [column]), :claimants([row]), :items([column])])
+    groups: List<Group> = [:items_for(row, [column]), :claimants([row]), :items([column])]
+    quotas.extend(groups.map(group => Quota { group }))
   }
 
-  assignment.awards.all(award => award.count > 0 and @cells().has((award.claimant, award.item)))
-    and groups.all(group => {
-      promised = @cells()
-        .filter(((row, column)) => covers(group, row, column))
-        .sum(((row, column)) => @units[row][column])
+  awarded = assignment.awards.map(award => (award.claimant, award.item))
+  awarded == @cells().filter(cell => awarded.has(cell))
+    and assignment.awards.all(award => award.count > 0)
+    and quotas.all(quota => {
+      promised = @promised(quota.group)
       given = assignment.awards
-        .filter(award => covers(group, award.claimant, award.item))
+        .filter(award => covers(quota.group, award.claimant, award.item))
         .sum(award => award.count)
       promised / @denominator <= given <= promised.ceil_div(@denominator)
+        and quota.at_least <= given <= (quota.at_most else given)
     })
 }
 

@@ -1,5 +1,6 @@
 import lottery { Group, Quota, Table }
 import ./helpers { draw_with_seed, rows_of }
+import ./model { Example }
 
 // Makes a table of four claimants and four items, in which every share is a quarter.
 fn quarters(quotas: [Quota]) -> Table {
@@ -76,4 +77,46 @@ test "limits are accepted just when the shares are within them" {
   } else {
     _ = quarters(quotas)
   }
+}
+
+test "the tightest limits are accepted, and one step tighter is refused" (seed: Int) {
+  example = Example(seed, 4)
+  for index, Quota { group, .. } in example.quotas {
+    total = example.promised(group)
+    (least, most) = (total / example.denominator, total.ceil_div(example.denominator))
+
+    var changed = copy example
+    changed.quotas[index] = Quota { group, at_least: least, at_most: most }
+    expect changed.allows(draw_with_seed(changed.table(), seed))
+
+    changed.quotas[index] = Quota { group, at_least: least + 1 }
+    expect changed.table() fails :under_quota(index)
+
+    changed.quotas[index] = Quota { group, at_most: most - 1 }
+    expect changed.table() fails :over_quota(index)
+  }
+}
+
+test "neither a quota's limits nor the order of its members affect a draw" (seed: Int) {
+  example = Example(seed, 6)
+  quotas = example.quotas.map(quota => Quota { group: reversed(quota.group) })
+  plain = Example { ..example, quotas }
+  expect draw_with_seed(plain.table(), seed) == draw_with_seed(example.table(), seed)
+}
+
+fn reversed(group: Group) -> Group {
+  match group {
+    :claimants(rows) => :claimants(rows.reversed())
+    :items(columns) => :items(columns.reversed())
+    :items_for(row, columns) => :items_for(row, columns.reversed())
+    :claimants_for(column, rows) => :claimants_for(column, rows.reversed())
+  }
+}
+
+test "a group's total may reach the largest Int, but not pass it" (seed: Int) {
+  most = Int.max_value()
+  both = [Quota { group: :claimants([0, 1]), at_least: most - 1, at_most: most }]
+  drawn = draw_with_seed(Table.from_rows(rows_of(["{most - 1}.25 0", "0 0.5"]), both), seed)
+  expect drawn.awards.sum(award => award.count) >= most - 1
+  expect Table.from_rows(rows_of(["{most - 1}.75 0", "0 0.5"]), both) fails :too_large
 }
