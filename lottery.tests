@@ -38,7 +38,11 @@ fn every_branch(table: Table) -> List<(Assignment, Branch)> {
 test "over every way that the coins can fall, each cell's mean is exactly its share" (seed: Int) {
   example = Example(seed, 3)
   branches = every_branch(example.table())
-  for (drawn, _) in branches { expect example.allows(drawn) }
+  fractional = example.units.sum(row => row.count(units => units % example.denominator != 0))
+  for (drawn, branch) in branches {
+    expect example.allows(drawn)
+    expect branch.tosses.size <= fractional
+  }
 
   for (row, column) in example.cells() {
     var mean = Fraction(0)
@@ -56,27 +60,56 @@ test "over every way that the coins can fall, each cell's mean is exactly its sh
 
 data OutOfBits {}
 
-// This goes through the public `draw`, so it also covers how the bits reach the coins.
-test "over every string of 24 bits, each cell's mean closes in on its share" {
-  example = Example { units: [[3, 4], [5, 1]], denominator: 7, quotas: [] }
+// Draws from every string of `length` bits. It goes through the public `draw`, so it also covers
+// how the bits reach the coins. Returns how many of the strings are too short for a draw.
+fn check_means_over_bits(example: Example, length: Int) -> Int {
   table = example.table()
-  var sums = [[0, 0], [0, 0]], undecided = 0, open: List<List<Bool>> = [[]]
+  var extras = Map<(Int, Int), Int>(), undecided = 0, open: List<List<Bool>> = [[]]
   while open.pop() is some(bits) {
     var used = 0
     drawn = table.draw(() => {
       used += 1
       bits.get(used - 1) else fail OutOfBits {}
     }) catch _ {
-      if bits.size == 24 { undecided += 1 } else { open.extend([bits + [false], bits + [true]]) }
+      if bits.size < length { open.extend([bits + [false], bits + [true]]) } else { undecided += 1 }
       continue
     }
 
-    for award in drawn.awards { sums[award.claimant][award.item] += 1 << (24 - bits.size) }
+    for (row, column) in example.cells() {
+      extra = drawn.count(row, column) - example.units[row][column] / example.denominator
+      extras.get_or_insert((row, column), 0) += extra << (length - bits.size)
+    }
   }
 
-  expect undecided < (1 << 24) / 1000
+  // Each undecided string could go either way, so the share lies between these two means.
   for (row, column) in example.cells() {
-    sum = sums[row][column]
-    expect 7 * sum <= example.units[row][column] << 24 <= 7 * (sum + undecided)
+    (extra, denominator) = (extras[(row, column)], example.denominator)
+    remainder = example.units[row][column] % denominator
+    expect denominator * extra <= remainder << length <= denominator * (extra + undecided)
   }
+
+  undecided
+}
+
+test "over every string of 24 bits, each cell's mean closes in on its share" {
+  example = Example { units: [[3, 4], [5, 1]], denominator: 7, quotas: [] }
+  expect check_means_over_bits(example, 24) < (1 << 24) / 1000
+}
+
+test "the means close in with every kind of group, and with shares above 1" {
+  quotas: List<Quota> = [
+    Quota { group: :claimants([0, 2]), at_least: 4, at_most: 5 },
+    Quota { group: :items_for(0, [0, 2]), at_most: 2 },
+    Quota { group: :items([0, 1]), at_least: 3 },
+    Quota { group: :claimants_for(1, [1, 2]) },
+  ]
+
+  example = Example { units: [[9, 6, 2], [0, 1, 5], [4, 8, 0]], denominator: 6, quotas }
+  expect check_means_over_bits(example, 20) < (1 << 20) / 1000
+}
+
+// There are at most four tosses, and each bit has at least an even chance of ending one. So no more
+// strings are undecided than have three ones or fewer.
+test "the means close in on small random tables" (seed: Int) {
+  expect check_means_over_bits(Example(seed, 2), 14) <= 1 + 14 + 91 + 364
 }
