@@ -1,7 +1,7 @@
 // Exact fractions of any size, for shares and chances.
 
 import big { Nat }
-import ./rules { is_measured, units_in }
+import ./rules { has_value, is_measured, units_in, written_terms }
 
 // A fraction that's 0 or more. It's kept in lowest terms, so `==` compares values.
 pub type Fraction { pub readonly numerator: Nat, pub readonly denominator: Nat }
@@ -28,22 +28,36 @@ pub FractionError is Shown {
 }
 
 pub fn Fraction.new(numerator: Int, denominator: Int = 1) -> Fraction fails FractionError {
+  claim succeeds == (numerator >= 0 and denominator > 0)
+  claim if succeeds { has_value(result, numerator, denominator) }
+
   if numerator < 0 or denominator < 0 { fail :negative }
   Fraction.from_big(Nat.from_u64(u64(numerator)), Nat.from_u64(u64(denominator)))
 }
 
 pub fn Fraction.from_big(numerator: Nat, denominator: Nat) -> Fraction fails FractionError {
+  claim succeeds == (denominator.value() > 0)
+  claim if succeeds { has_value(result, numerator.value(), denominator.value()) }
+
   if denominator.is_zero() { fail :zero_denominator }
   reduced(numerator, denominator)
 }
 
 // Reads "2", "1/3" or "0.25". A decimal is taken exactly as it's written, so "0.333" isn't a third.
 pub fn Fraction.parse(text: Str) -> Fraction fails FractionError {
+  claim succeeds == (written_terms(text) is some((_, below)) and below > 0)
+  claim if succeeds {
+    written_terms(text) is some((above, below)) and has_value(result, above, below)
+  }
+
   (numerator, denominator) = parse_terms(text) else fail :malformed(text)
   Fraction.from_big(numerator, denominator)
 }
 
 fn parse_terms(text: Str) -> (Nat, Nat)? {
+  claim (result is none) == (written_terms(text) is none)
+  claim if result is some((above, below)) { written_terms(text) == (above.value(), below.value()) }
+
   if text.cut('/') is (above, some(below)) { return (try digits(above), try digits(below)) }
   if text.cut('.') is (whole, some(places)) {
     return (try digits(whole + places), Nat.from_u64(10).pow(places.size))
@@ -56,6 +70,7 @@ fn digits(text: Str) -> Nat? { Nat.parse_decimal(text, max_digits: text.size) }
 
 pub fn reduced(numerator: Nat, denominator: Nat) -> Fraction {
   require not denominator.is_zero()
+  claim has_value(result, numerator.value(), denominator.value())
 
   common = numerator.gcd(denominator)
   Fraction {

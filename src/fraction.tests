@@ -3,6 +3,25 @@ expect Fraction(-1, 3) fails :negative
 expect Fraction(1, -3) fails :negative
 expect Fraction(1, 0) fails :zero_denominator
 
+test "a fraction is kept in lowest terms" {
+  for denominator in 1..=40 {
+    for numerator in 0..=40 {
+      fraction = Fraction(numerator, denominator)
+      common = numerator.gcd(denominator)
+      expect fraction.numerator.to_u64() == u64(numerator / common)
+      expect fraction.denominator.to_u64() == u64(denominator / common)
+    }
+  }
+}
+
+test "a common factor of any size makes no difference" (above: u64, below: u64, factor: u64) {
+  if below == 0 { return }
+  (numerator, denominator) = (Nat.from_u64(above).pow(3), Nat.from_u64(below).pow(2))
+  common = Nat.from_u64(factor).pow(4).add(Nat.from_u64(1))
+  expect Fraction.from_big(numerator.mul(common), denominator.mul(common))
+    == Fraction.from_big(numerator, denominator)
+}
+
 expect Fraction.parse("2") == Fraction(2)
 expect Fraction.parse("3/9") == Fraction(1, 3)
 expect Fraction.parse("0.333") == Fraction(333, 1000)

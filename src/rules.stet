@@ -2,6 +2,7 @@
 //
 // Claims have no fractions, so amounts are counted in units of `1 / denominator`.
 
+import big
 import ./assignment { Award, Outcome }
 import ./fraction { Fraction }
 import ./quota { Group, Quota }
@@ -12,6 +13,30 @@ pub spec fn covers(part: Part, claimant: Int, item: Int) -> Bool {
     :cell(row, column) => row == claimant and column == item
     :row(row) => row == claimant
     :column(column) => column == item
+  }
+}
+
+pub spec fn has_value(fraction: Fraction, numerator: Int, denominator: Int) -> Bool {
+  denominator > 0
+    and fraction.numerator.value() * denominator == numerator * fraction.denominator.value()
+}
+
+// The numerator and the denominator of a text that's written like "1/3", "0.25" or "2".
+pub spec fn written_terms(text: [u8]) -> (Int, Int)? {
+  if text.find('/') is some(at) {
+    (try written_number(text[..at]), try written_number(text[at + 1..]))
+  } else if text.find('.') is some(at) {
+    (try written_number(text[..at] + text[at + 1..]), big.power(10, text.size - at - 1))
+  } else {
+    (try written_number(text), 1)
+  }
+}
+
+spec fn written_number(text: [u8]) -> Int? {
+  if text.size > 0 and every digit in text { '0' <= digit <= '9' } {
+    value_of_digits(text, 10)
+  } else {
+    none
   }
 }
 
