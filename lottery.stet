@@ -28,6 +28,7 @@ pub type Share = share.Share
 
 // Shares and quotas that have been accepted, and are ready for any number of draws.
 pub type Table { promises: Promises, network: Network }
+  claim rules.are_in_order(@promises.shares)
 
 // Makes a table from shares in any order. A cell that has none is promised nothing.
 pub fn Table.new(
@@ -99,6 +100,12 @@ fn Table.assignment(self, is_up: [Bool]) -> Assignment {
 
   var awards = List<Award>(), edge = 0
   for part, total in @promises.parts {
+    invariant edge + _rest.size() == @promises.parts.size
+    invariant rules.are_well_formed(awards)
+    invariant every award in awards {
+      @promises.parts.keys()[..edge].has(:cell(award.claimant, award.item))
+    }
+
     count = total.whole + Int(is_up[edge])
     if count > 0 and part is :cell(claimant, item) { awards.push(Award { claimant, item, count }) }
     edge += 1
@@ -108,8 +115,10 @@ fn Table.assignment(self, is_up: [Bool]) -> Assignment {
   Assignment { awards }
 }
 
-// Whether every total is rounded up or down, and every quota's limits are kept.
+// Whether every total is rounded up or down, and every quota's limits are kept. The awards also
+// have to be in order, with at most one for a cell, and counts of at least 1.
 pub spec fn Table.allows(self, drawn: Assignment) -> Bool {
   rules.is_rounding(drawn.awards, @promises.shares, @promises.quotas, @promises.denominator.value())
     and rules.keeps_limits(drawn.awards, @promises.quotas)
+    and rules.are_well_formed(drawn.awards)
 }

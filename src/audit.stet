@@ -4,7 +4,8 @@ import big { Nat }
 import ./assignment { Award, Outcome }
 import ./promises { GroupTotal, Promises, Total, add_units, units_at }
 import ./rules {
-  awarded, has_weight, is_lottery_for, is_rounding, keeps_limits, mean, promised, total_weight,
+  awarded, awarded_in, has_weight, is_lottery_for, is_rounded, is_rounding, keeps_limits, mean,
+  parts_in, promised, promised_in, total_weight,
 }
 import ./share { Part }
 
@@ -15,6 +16,25 @@ pub fn keeps_totals(awards: [Award], promises: Promises) -> Bool {
   claim if result { keeps_limits(awards, promises.quotas) }
 
   counts = tally(awards)
+
+  // These two steps keep the proof quick.
+  prove every part: Part {
+    is_near(counts.get(part) else 0, promises.parts.get(part)) == is_rounded(
+      awarded(awards, part),
+      promised(promises.shares, part, denominator),
+      denominator,
+    )
+  }
+
+  prove every at, quota in promises.quotas {
+    (group, parts) = (promises.groups[at], parts_in(quota.group))
+    is_near(group.parts.sum(part => counts.get(part) else 0), group.total) == is_rounded(
+      awarded_in(awards, parts),
+      promised_in(promises.shares, parts, denominator),
+      denominator,
+    )
+  }
+
   keeps_parts(counts, promises.parts) and keeps_groups(counts, promises.groups)
 }
 

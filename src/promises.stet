@@ -3,7 +3,9 @@
 import big { Nat }
 import ./quota { Quota }
 import ./refusal { Refusal }
-import ./rules { covers, is_measured, is_within, parts_in, promised, promised_in }
+import ./rules {
+  are_in_order, comes_before, covers, is_measured, is_within, parts_in, promised, promised_in,
+}
 import ./share { Part, Share }
 
 // Stands for `whole + remainder / denominator`, where the denominator is the table's.
@@ -24,6 +26,7 @@ pub type Promises {
   claim @denominator.value() > 0
   claim every share in @shares { is_measured(share.amount, @denominator.value()) }
   claim are_part_totals(@parts, @shares, @denominator.value())
+  claim if are_in_order(@shares) { has_cells_in_order(@parts.keys()) }
   claim are_group_totals(@groups, @quotas, @shares, @denominator.value())
 
 pub fn Promises.of(shares: [Share], quotas: [Quota]) -> Promises fails Refusal {
@@ -61,8 +64,15 @@ fn tally(shares: [Share], denominator: Nat) -> Map<Part, Nat> {
     units_at(result, part) == promised(shares, part, denominator.value())
   }
 
+  claim if are_in_order(shares) { has_cells_in_order(result.keys()) }
+
   var sums = Map<Part, Nat>()
   for at, share in shares {
+    invariant if are_in_order(shares) { has_cells_in_order(sums.keys()) }
+    invariant if are_in_order(shares) and at < shares.size {
+      every part in sums.keys() { may_precede(part, shares[at].claimant, shares[at].item) }
+    }
+
     invariant every done in shares[..at] { is_measured(done.amount, denominator.value()) }
     invariant every part: Part {
       units_at(sums, part) == promised(shares[..at], part, denominator.value())
@@ -86,6 +96,8 @@ pub fn add_units(edit sums: Map<Part, Nat>, part: Part, units: Nat) {
       == units_at(old sums, other) + if other == part { units.value() } else { 0 }
   }
 
+  claim sums.keys() == (old sums).keys() + if (old sums).has(part) { [] } else { [part] }
+
   edit sum = sums.get_or_insert(part, Nat.zero())
   sum = sum.add(units)
 }
@@ -97,6 +109,8 @@ fn part_totals(sums: Map<Part, Nat>, denominator: Nat) -> Map<Part, Total> fails
       stands_for(result.get(part), units_at(sums, part), denominator.value())
     }
   }
+
+  claim if succeeds { result.keys() == sums.keys() }
 
   var totals = Map<Part, Total>()
   for part, units in sums { totals[part] = Total.of(units, denominator) }
@@ -136,6 +150,18 @@ fn Total.of(units: Nat, denominator: Nat) -> Total fails Refusal {
 
 pub spec fn units_at(sums: Map<Part, Nat>, part: Part) -> Int {
   if sums.get(part) is some(units) { units.value() } else { 0 }
+}
+
+pub spec fn has_cells_in_order(parts: [Part]) -> Bool {
+  every at, part in parts {
+    if part is :cell(claimant, item) {
+      every earlier in parts[..at] { may_precede(earlier, claimant, item) }
+    }
+  }
+}
+
+pub spec fn may_precede(part: Part, claimant: Int, item: Int) -> Bool {
+  if part is :cell(row, column) { comes_before(row, column, claimant, item) }
 }
 
 pub spec fn stands_for(entry: Total?, units: Int, denominator: Int) -> Bool {

@@ -68,6 +68,28 @@ pub spec fn awarded_in(awards: [Award], parts: [Part]) -> Int {
   parts.sum(part => awarded(awards, part))
 }
 
+pub spec fn comes_before(claimant: Int, item: Int, next_claimant: Int, next_item: Int) -> Bool {
+  claimant < next_claimant or (claimant == next_claimant and item < next_item)
+}
+
+// The shares are in order of claimant and then item, so no cell has two.
+pub spec fn are_in_order(shares: [Share]) -> Bool {
+  every at, share in shares {
+    every earlier in shares[..at] {
+      comes_before(earlier.claimant, earlier.item, share.claimant, share.item)
+    }
+  }
+}
+
+// The awards are in that order too, and each has a count of at least 1.
+pub spec fn are_well_formed(awards: [Award]) -> Bool {
+  every at, award in awards {
+    award.count >= 1 and every earlier in awards[..at] {
+      comes_before(earlier.claimant, earlier.item, award.claimant, award.item)
+    }
+  }
+}
+
 // A whole number that's less than 1 away from an amount is that amount rounded up or down.
 pub spec fn is_rounded(count: Int, units: Int, denominator: Int) -> Bool {
   units - denominator < count * denominator < units + denominator

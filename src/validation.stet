@@ -3,14 +3,22 @@
 import ./nesting { Nesting, Overlap, crosses, nest }
 import ./quota { Group, Quota, Side }
 import ./refusal { Refusal }
-import ./rules { are_nested, clash, clash_at, is_on_claimants_side, parts_in }
+import ./rules { are_in_order, are_nested, clash, clash_at, is_on_claimants_side, parts_in }
 import ./share { Part, Share }
 
 pub data Shape { claimant_count: Size, item_count: Size }
 
 // The shares have to be in order of claimant and then item.
 pub fn Shape.check_shares(self, shares: [Share]) fails Refusal {
+  proved require every at in 1..shares.size {
+    (shares[at - 1].claimant, shares[at - 1].item) <= (shares[at].claimant, shares[at].item)
+  }
+
+  claim if succeeds { are_in_order(shares) }
+
   for at, Share { claimant, item, .. } in shares {
+    invariant are_in_order(shares[..at])
+
     @check_part(:cell(claimant, item))
     if at > 0 and shares[at - 1].claimant == claimant and shares[at - 1].item == item {
       fail :repeated_share(claimant, item)
