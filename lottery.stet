@@ -8,6 +8,7 @@ import ./src/fraction
 import ./src/network { Network }
 import ./src/promises { Promises }
 import ./src/quota
+import ./src/reasons
 import ./src/refusal
 import ./src/rounding
 import ./src/rules
@@ -37,6 +38,7 @@ pub fn Table.new(
   shares: [Share],
   quotas: [Quota] = [],
 ) -> Table fails Refusal {
+  spec given = validation.Shape { claimant_count, item_count }
   claim if succeeds { is_permutation(result.promises.shares, shares) }
   claim if succeeds {
     result.promises.quotas == quotas and rules.are_nested(quotas)
@@ -44,12 +46,20 @@ pub fn Table.new(
 
   claim if fails Refusal.overlapping_quotas(first, second) { rules.clash_at(quotas, first, second) }
 
+  // A table is refused just when there's a reason, and the reason that's given is true.
+  claim if succeeds {
+    reasons.is_acceptable(given, shares, quotas, result.promises.denominator.value())
+  }
+
+  claim if fails Refusal(refusal) { reasons.applies(refusal, given, shares, quotas) }
+
   ordered = shares.sorted_by(each => (each.claimant, each.item))
   shape = validation.Shape { claimant_count, item_count }
   shape.check_shares(ordered)
   shape.check_quotas(quotas)
   nesting = validation.nest_groups(quotas)
 
+  proof reasons.breaches_ignore_order(ordered, shares, quotas)
   promises = Promises.of(ordered, quotas)
   Table { network: wiring.network_for(promises, quotas, nesting), promises }
 }

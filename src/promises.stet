@@ -2,6 +2,7 @@
 
 import big { Nat }
 import ./quota { Quota }
+import ./reasons { breach_over, breaks_quota, is_breach, is_breached, is_too_large, promised_to }
 import ./refusal { Refusal }
 import ./rules {
   are_in_order, comes_before, covers, is_measured, is_within, parts_in, promised, promised_in,
@@ -31,20 +32,47 @@ pub type Promises {
 
 pub fn Promises.of(shares: [Share], quotas: [Quota]) -> Promises fails Refusal {
   claim if succeeds { result.shares == shares and result.quotas == quotas }
-  claim never fails Refusal.overlapping_quotas(_, _)
+  claim if succeeds {
+    every refusal: Refusal {
+      not is_breach(refusal, shares, quotas, result.denominator.value())
+    }
+  }
+
+  claim if fails Refusal(refusal) { is_breached(refusal, shares, quotas) }
 
   denominator = common_denominator(shares)
   sums = tally(shares, denominator)
+  prove every refusal: Refusal {
+    if is_breach(refusal, shares, quotas, denominator.value()) {
+      is_breached(refusal, shares, quotas)
+    }
+  } by {
+    breach_over(denominator, refusal, shares, quotas)
+  }
+
   parts = part_totals(sums, denominator)
   var groups = List<GroupTotal>()
   for index, quota in quotas {
     invariant are_group_totals(groups, quotas[..index], shares, denominator.value())
+    invariant every done in 0..index {
+      every refusal: Refusal {
+        not breaks_quota(
+          refusal,
+          done,
+          quotas[done],
+          promised_to(quotas[done], shares, denominator.value()),
+          denominator.value(),
+        )
+      }
+    }
 
     members = quota.group.parts()
-    total = Total.of(sum_over(members, sums), denominator)
-    if total.whole < quota.at_least { fail :under_quota(index) }
-    if quota.at_most is some(most) and total.ceiling() > most { fail :over_quota(index) }
-    groups.push(GroupTotal { parts: members, total })
+    units = sum_over(members, sums)
+    prove units.value() == promised_to(quota, shares, denominator.value())
+    groups.push(GroupTotal {
+      parts: members,
+      total: Total.within(quota, index, units, denominator),
+    })
   }
 
   Promises { denominator, parts, groups, shares: proof_only(shares), quotas: proof_only(quotas) }
@@ -103,6 +131,7 @@ pub fn add_units(edit sums: Map<Part, Nat>, part: Part, units: Nat) {
 }
 
 fn part_totals(sums: Map<Part, Nat>, denominator: Nat) -> Map<Part, Total> fails Refusal {
+  claim fails == any part: Part { is_too_large(units_at(sums, part), denominator.value()) }
   claim succeeds or fails Refusal.too_large
   claim if succeeds {
     every part: Part {
@@ -136,7 +165,30 @@ pub fn Total.units(self, denominator: Nat) -> Nat {
 
 fn Total.ceiling(self) -> Int { @whole + Int(not @remainder.is_zero()) }
 
+// Makes the total of the quota that's at this position, unless it breaks a limit.
+fn Total.within(quota: Quota, index: Int, units: Nat, denominator: Nat) -> Total fails Refusal {
+  spec amount = units.value()
+  spec one = denominator.value()
+  claim if succeeds { stands_for(result, amount, one) }
+  claim if succeeds {
+    is_within(result.whole, quota)
+      and (result.remainder.value() == 0 or is_within(result.whole + 1, quota))
+  }
+
+  claim if succeeds {
+    every refusal: Refusal { not breaks_quota(refusal, index, quota, amount, one) }
+  }
+
+  claim if fails Refusal(refusal) { breaks_quota(refusal, index, quota, amount, one) }
+
+  total = Total.of(units, denominator)
+  if total.whole < quota.at_least { fail :under_quota(index) }
+  if quota.at_most is some(most) and total.ceiling() > most { fail :over_quota(index) }
+  total
+}
+
 fn Total.of(units: Nat, denominator: Nat) -> Total fails Refusal {
+  claim fails == is_too_large(units.value(), denominator.value())
   claim succeeds or fails Refusal.too_large
   claim if succeeds { stands_for(result, units.value(), denominator.value()) }
 

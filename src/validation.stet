@@ -2,6 +2,7 @@
 
 import ./nesting { Nesting, Overlap, crosses, nest }
 import ./quota { Group, Quota, Side }
+import ./reasons { is_quota_flaw, is_share_flaw, is_unknown }
 import ./refusal { Refusal }
 import ./rules { are_in_order, are_nested, clash, clash_at, is_on_claimants_side, parts_in }
 import ./share { Part, Share }
@@ -15,6 +16,11 @@ pub fn Shape.check_shares(self, shares: [Share]) fails Refusal {
   }
 
   claim if succeeds { are_in_order(shares) }
+  claim if succeeds {
+    every refusal: Refusal { not is_share_flaw(refusal, self, shares) }
+  }
+
+  claim if fails Refusal(refusal) { is_share_flaw(refusal, self, shares) }
 
   for at, Share { claimant, item, .. } in shares {
     invariant are_in_order(shares[..at])
@@ -27,6 +33,12 @@ pub fn Shape.check_shares(self, shares: [Share]) fails Refusal {
 }
 
 pub fn Shape.check_quotas(self, quotas: [Quota]) fails Refusal {
+  claim if succeeds {
+    every refusal: Refusal { not is_quota_flaw(refusal, self, quotas) }
+  }
+
+  claim if fails Refusal(refusal) { is_quota_flaw(refusal, self, quotas) }
+
   for index, quota in quotas {
     if quota.group is :items_for(claimant, _) { @check_part(:row(claimant)) }
     if quota.group is :claimants_for(item, _) { @check_part(:column(item)) }
@@ -40,6 +52,12 @@ pub fn Shape.check_quotas(self, quotas: [Quota]) fails Refusal {
 }
 
 fn Shape.check_part(self, part: Part) fails Refusal {
+  claim if succeeds {
+    every refusal: Refusal { not is_unknown(refusal, self, part) }
+  }
+
+  claim if fails Refusal(refusal) { is_unknown(refusal, self, part) }
+
   if part is :row(claimant) | :cell(claimant, _) and not 0 <= claimant < @claimant_count {
     fail :unknown_claimant(claimant)
   }
@@ -53,7 +71,9 @@ fn Shape.check_part(self, part: Part) fails Refusal {
 // whole rows needn't be compared with those within a row, which they either contain or miss.
 pub fn nest_groups(quotas: [Quota]) -> Nesting<(Side, Part)> fails Refusal {
   claim if succeeds { are_nested(quotas) }
-  claim if fails Refusal.overlapping_quotas(first, second) { clash_at(quotas, first, second) }
+  claim if fails Refusal(refusal) {
+    refusal is :overlapping_quotas(first, second) and clash_at(quotas, first, second)
+  }
 
   sets = quotas.map(quota => members_of(quota.group))
   prove every a in 0..quotas.size {
