@@ -40,6 +40,7 @@ pub fn Table.new(
 ) -> Table fails Refusal {
   spec given = validation.Shape { claimant_count, item_count }
   claim if succeeds { is_permutation(result.promises.shares, shares) }
+  claim if succeeds and rules.are_in_order(shares) { result.promises.shares == shares }
   claim if succeeds {
     result.promises.quotas == quotas and rules.are_nested(quotas)
   }
@@ -66,14 +67,48 @@ pub fn Table.new(
 
 // Makes a table that has a row for each claimant, with that claimant's share of each item.
 pub fn Table.from_rows(rows: [List<Fraction>], quotas: [Quota] = []) -> Table fails Refusal {
-  item_count = rows.first()?.size else 0
-  var shares = List<Share>()
-  for claimant, row in rows {
-    if row.size != item_count { fail :uneven_row(claimant) }
-    for item, amount in row { shares.push(Share { claimant, item, amount }) }
+  spec given = validation.Shape { claimant_count: rows.size, item_count: rows.first()?.size else 0 }
+
+  // The table holds just the rows and the quotas that were given.
+  claim if succeeds {
+    rules.lists_cells(result.promises.shares, rows) and result.promises.quotas == quotas
   }
 
-  Table.new(rows.size, item_count, shares, quotas)
+  claim if succeeds {
+    every row in rows { row.size == given.item_count }
+  }
+
+  claim if succeeds {
+    reasons.is_acceptable(
+      given,
+      result.promises.shares,
+      quotas,
+      result.promises.denominator.value(),
+    )
+  }
+
+  claim if fails Refusal(refusal) { reasons.applies_to_rows(refusal, rows, given, quotas) }
+
+  item_count = rows.first()?.size else 0
+  if rows.find_where(row => row.size != item_count) is some(uneven) { fail :uneven_row(uneven) }
+  Table.new(rows.size, item_count, cells_of(rows), quotas)
+}
+
+fn cells_of(rows: [List<Fraction>]) -> List<Share> {
+  claim rules.lists_cells(result, rows)
+
+  var shares = List<Share>()
+  for claimant, row in rows {
+    invariant rules.lists_cells(shares, rows[..claimant])
+
+    for item, amount in row {
+      invariant rules.lists_cells(shares, rows[..claimant] + [row[..item]])
+
+      shares.push(Share { claimant, item, amount })
+    }
+  }
+
+  shares
 }
 
 // Draws one assignment. If the bits are fair and independent, each cell's expected count is exactly

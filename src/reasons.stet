@@ -1,9 +1,10 @@
 // When each refusal applies, in the terms that the claims use. Nothing here is compiled.
 
 import big { Nat }
+import ./fraction { Fraction }
 import ./quota { Group, Quota }
 import ./refusal { Refusal }
-import ./rules { clash_at, is_measured, parts_in, promised, promised_in }
+import ./rules { clash_at, is_measured, lists_cells, parts_in, promised, promised_in }
 import ./share { Part, Share }
 import ./validation { Shape }
 
@@ -13,6 +14,22 @@ pub spec fn applies(refusal: Refusal, shape: Shape, shares: [Share], quotas: [Qu
     or is_quota_flaw(refusal, shape, quotas)
     or (refusal is :overlapping_quotas(first, second) and clash_at(quotas, first, second))
     or is_breached(refusal, shares, quotas)
+}
+
+// The same, for a table that's given as rows.
+pub spec fn applies_to_rows(
+  refusal: Refusal,
+  rows: [List<Fraction>],
+  shape: Shape,
+  quotas: [Quota],
+) -> Bool {
+  if refusal is :uneven_row(at) {
+    0 <= at < rows.size and rows[at].size != shape.item_count
+  } else {
+    any shares: List<Share> {
+      lists_cells(shares, rows) and applies(refusal, shape, shares, quotas)
+    }
+  }
 }
 
 // No refusal is true of the table. The totals are compared over a common denominator of the shares.

@@ -81,6 +81,19 @@ pub spec fn are_in_order(shares: [Share]) -> Bool {
   }
 }
 
+// There's one share for each cell of the rows, with that cell's amount, and there are no others.
+pub spec fn lists_cells(shares: [Share], rows: [List<Fraction>]) -> Bool {
+  are_in_order(shares)
+    and (every share in shares {
+      rows.get(share.claimant) is some(row) and row.get(share.item) == share.amount
+    })
+    and every claimant, row in rows {
+      every item in 0..row.size {
+        any share in shares { share.claimant == claimant and share.item == item }
+      }
+    }
+}
+
 // The awards are in that order too, and each has a count of at least 1.
 pub spec fn are_well_formed(awards: [Award]) -> Bool {
   every at, award in awards {
