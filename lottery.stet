@@ -119,7 +119,7 @@ fn cells_of(rows: [List<Fraction>]) -> List<Share> {
 pub fn Table.draw<E>(self, next_bit: fn() -> Bool fails E) -> Assignment fails E {
   claim if succeeds { @allows(result) }
 
-  @assignment(rounding.round(@network, coin => coin.toss(next_bit)))
+  @assignment(rounding.round(@network, next_bit))
 }
 
 // Lists a lottery whose average is exactly the table. Its chances are positive and add up to 1.

@@ -1,5 +1,6 @@
 import big { Nat }
 import ./src/coin { Coin }
+import ./src/rounding { Rounding }
 import ./tests/helpers { draw_with_seed }
 import ./tests/model { Example }
 
@@ -10,26 +11,28 @@ test "a draw rounds every total up or down" (seed: Int) {
 }
 
 // One way that a draw's coins can fall, which has the chance `ways / out_of`.
-data Branch { tosses: List<Bool>, ways: Nat, out_of: Nat }
+data Branch { tosses: Int, ways: Nat, out_of: Nat }
 
 // Follows both sides of every coin, and returns each assignment with the branch that reaches it.
 fn every_branch(table: Table) -> List<(Assignment, Branch)> {
-  var found = List<(Assignment, Branch)>()
-  var open: List<Branch> = [Branch { tosses: [], ways: Nat.from_u64(1), out_of: Nat.from_u64(1) }]
-  while open.pop() is some(branch) {
-    var used = 0
-    is_up = rounding.round(table.network, coin => {
-      used += 1
-      branch.tosses.get(used - 1) else fail coin
-    }) catch Coin { heads, total } {
-      tails = total.checked_sub(heads) else panic("a chance is at most 1")
-      out_of = branch.out_of.mul(total)
-      open.push(Branch { tosses: branch.tosses + [true], ways: branch.ways.mul(heads), out_of })
-      open.push(Branch { tosses: branch.tosses + [false], ways: branch.ways.mul(tails), out_of })
+  var found = List<(Assignment, Branch)>(), open = List<(Rounding, Branch)>()
+  certain = Branch { tosses: 0, ways: Nat.from_u64(1), out_of: Nat.from_u64(1) }
+  open.push((Rounding(table.network), certain))
+  while open.pop() is some((before, branch)) {
+    Coin { heads, total } = before.coin() else {
+      found.push((table.assignment(before.rounded_up()), branch))
       continue
     }
 
-    found.push((table.assignment(is_up), branch))
+    tails = total.checked_sub(heads) else panic("a chance is at most 1")
+    for is_heads in [true, false] {
+      var after = copy before
+      after.advance(is_heads)
+      ways = branch.ways.mul(if is_heads { heads } else { tails })
+      open.push(
+        (after, Branch { tosses: branch.tosses + 1, ways, out_of: branch.out_of.mul(total) })
+      )
+    }
   }
 
   found
@@ -41,7 +44,7 @@ test "over every way that the coins can fall, each cell's mean is exactly its sh
   fractional = example.units.sum(row => row.count(units => units % example.denominator != 0))
   for (drawn, branch) in branches {
     expect example.allows(drawn)
-    expect branch.tosses.size <= fractional
+    expect branch.tosses <= fractional
   }
 
   for (row, column) in example.cells() {

@@ -1,9 +1,7 @@
 // Laws about several calls. This file is only here for its proofs, and users can't import it.
 
-import big { Nat }
-import ./src/coin { Coin }
 import ./src/network { Arc, Slack }
-import ./src/shift { shift_fairly }
+import ./src/shift { Shift }
 
 // Makes one step both ways. Weighted by the coin's two chances, the two results average to the
 // amount that the edge had before, and the edge stays between the same two whole numbers.
@@ -12,14 +10,11 @@ pub fn shift_keeps_the_mean(slacks: [Slack], cycle: [Arc], edge: Size) -> ProofO
   claim result
 
   var on_heads = copy slacks, on_tails = copy slacks
-  var coin = Coin { heads: Nat.zero(), total: Nat.zero() }
-  shift_fairly(edit on_heads, cycle, offered => {
-    coin = offered
-    true
-  })
+  shift = Shift.around(slacks, cycle)
+  shift.apply(edit on_heads, cycle, is_heads: true)
+  shift.apply(edit on_tails, cycle, is_heads: false)
 
-  shift_fairly(edit on_tails, cycle, _ => false)
-
+  coin = shift.coin()
   spec (heads, total) = (coin.heads.value(), coin.total.value())
   proof_only(
     heads <= total

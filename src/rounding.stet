@@ -4,65 +4,52 @@
 // until it closes a cycle. Each shift around a cycle makes an edge whole for good.
 
 import ./coin { Coin }
-import ./network { Arc, Network, Slack }
-import ./shift { shift_fairly }
+import ./network { Network, Slack }
+import ./shift { Shift }
+import ./walk { Walk }
 
-// Returns, for each edge, whether it's rounded up. If `toss` honors each coin's bias, then an
-// edge's chance of that is the fraction that it carried.
-pub fn round<E>(network: Network, toss: fn(Coin) -> Bool fails E) -> List<Bool> fails E {
-  var slacks = copy network.slacks
-  var walk = Walk { exits: network.exits, reached_after: List.filled(network.exits.size, none) }
-  for start in 0..network.exits.size {
-    while walk.close_cycle(start, slacks) is some(first) {
-      shift_fairly(edit slacks, walk.path[first..], toss)
-      walk.back_up_to(first)
-    }
-  }
-
-  slacks.map(slack => slack.up.is_zero())
+// Returns, for each edge, whether it's rounded up. If the bits are fair, then an edge's chance of
+// that is the fraction that it carried.
+pub fn round<E>(network: Network, next_bit: fn() -> Bool fails E) -> List<Bool> fails E {
+  var rounding = Rounding(network)
+  while rounding.coin() is some(coin) { rounding.advance(coin.toss(next_bit)) }
+  rounding.rounded_up()
 }
 
-// A walk along fractional edges. The part that leads to a cycle is kept, to find the next one.
-type Walk {
-  // Arcs are dropped from here once their edges are found to be whole.
-  exits: List<List<Arc>>,
-  path: List<Arc> = [],
-  // For each node that the path leaves, how many arcs come before that.
-  reached_after: List<Size?>,
+// Returns the rounding in which every coin comes up heads.
+pub fn round_by_heads(network: Network) -> List<Bool> {
+  var rounding = Rounding(network)
+  while rounding.next is not none { rounding.advance(is_heads: true) }
+  rounding.rounded_up()
 }
 
-// Extends the path until it meets itself, and returns where in it the cycle begins. Returns none if
-// every edge at the start is whole.
-fn Walk.close_cycle(edit self, start: Size, slacks: [Slack]) -> Size? {
-  loop {
-    node = @path.last()?.to else start
-    if @reached_after[node] is some(first) { return first }
-    arc = next_exit(edit @exits[node], @path.last()?.edge, slacks) else {
-      if not @path.is_empty() { panic("a balanced node never has just one fractional edge") }
-      return none
-    }
+// A rounding between two tosses. It's a value, so that a proof or a test can follow both sides of
+// a coin.
+pub type Rounding { slacks: List<Slack>, walk: Walk, next: Step? }
 
-    @reached_after[node] = @path.size
-    @path.push(arc)
-  }
+// The shift that's waiting for its coin, and where in the walk's path its cycle begins.
+data Step { first: Size, shift: Shift }
+
+pub fn Rounding.new(network: Network) -> Rounding {
+  var walk = Walk(network)
+  next = next_step(edit walk, network.slacks)
+  Rounding { slacks: network.slacks, walk, next }
 }
 
-// Drops the cycle that begins at this position. Its arcs lead to just the nodes that it leaves.
-fn Walk.back_up_to(edit self, first: Size) {
-  for arc in @path[first..] { @reached_after[arc.to] = none }
-  @path.truncate(first)
+// Returns the coin to toss next, or none once every edge is whole.
+pub fn Rounding.coin(self) -> Coin? { @next?.shift.coin() }
+
+// Makes the shift that the coin chose, and finds the next one.
+pub fn Rounding.advance(edit self, is_heads: Bool) {
+  step = @next.take() else panic("a coin was waiting")
+  step.shift.apply(edit @slacks, @walk.path[step.first..], is_heads)
+  @walk.back_up_to(step.first)
+  @next = next_step(edit @walk, @slacks)
 }
 
-// Returns an arc of a fractional edge, other than the edge that the walk came by.
-fn next_exit(edit exits: List<Arc>, came_by: Size?, slacks: [Slack]) -> Arc? {
-  for at in reverse 0..exits.size {
-    arc = exits[at]
-    if slacks[arc.edge].is_whole() {
-      _ = exits.swap_remove(at)
-    } else if came_by != arc.edge {
-      return arc
-    }
-  }
+pub fn Rounding.rounded_up(self) -> List<Bool> { @slacks.map(slack => slack.up.is_zero()) }
 
-  none
+fn next_step(edit walk: Walk, slacks: [Slack]) -> Step? {
+  first = try walk.find_cycle(slacks)
+  Step { first, shift: Shift.around(slacks, walk.path[first..]) }
 }

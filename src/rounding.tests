@@ -7,12 +7,18 @@ fn network_of(edges: [(Size, Size, u64)]) -> Network {
   network
 }
 
+fn round_by_coins(network: Network, toss: fn(Coin) -> Bool) -> List<Bool> {
+  var rounding = Rounding(network)
+  while rounding.coin() is some(coin) { rounding.advance(toss(coin)) }
+  rounding.rounded_up()
+}
+
 test "a single cycle goes up or down as one, on a coin that's as biased as its amount" {
   network = network_of([(0, 1, 2), (1, 2, 2), (2, 0, 2)])
   is_heads = each(true, false)
 
   var coins = List<Coin>()
-  is_up = round(network, coin => {
+  is_up = round_by_coins(network, coin => {
     coins.push(coin)
     is_heads
   })
@@ -25,7 +31,7 @@ test "a single cycle goes up or down as one, on a coin that's as biased as its a
 
 test "a whole network needs no toss" {
   network = network_of([(0, 1, 6), (1, 0, 6)])
-  expect round(network, _ => panic("no toss")) == [false, false]
+  expect round(network, () => panic("no toss")) == [false, false]
 }
 
 type Node = Int where 0 <= it < 5
@@ -41,7 +47,7 @@ test "every node stays in balance" (amounts: List<(Node, Node, Node, u8)>, tosse
 
   edges = sixths.map((ends, amount) => (ends.0, ends.1, amount))
   var left = tosses
-  is_up = round(network_of(edges), _ => {
+  is_up = round_by_coins(network_of(edges), _ => {
     left >>= 1
     left % 2 == 1
   })

@@ -4,15 +4,25 @@ import big { Nat }
 import ./coin { Coin }
 import ./network { Arc, Slack }
 
-// Shifts the amounts forward or backward around the cycle, until some edge on it is whole. The
-// longer shift is the less likely one, in just the proportion that makes the two cancel.
-pub fn shift_fairly<E>(edit slacks: [Slack], cycle: [Arc], toss: fn(Coin) -> Bool fails E) fails E {
-  forward = room_around(slacks, cycle, is_forward: true)
-  backward = room_around(slacks, cycle, is_forward: false)
-  if toss(Coin { heads: backward, total: forward.add(backward) }) {
-    shift(edit slacks, cycle, true, forward)
+// How far the amounts can move each way around a cycle, before some edge on it is whole.
+pub data Shift { forward: Nat, backward: Nat }
+
+pub fn Shift.around(slacks: [Slack], cycle: [Arc]) -> Shift {
+  Shift {
+    forward: room_around(slacks, cycle, is_forward: true),
+    backward: room_around(slacks, cycle, is_forward: false),
+  }
+}
+
+// Heads means forward. The longer way is the less likely one, in just the proportion that makes the
+// two cancel.
+pub fn Shift.coin(self) -> Coin { Coin { heads: @backward, total: @forward.add(@backward) } }
+
+pub fn Shift.apply(self, edit slacks: [Slack], cycle: [Arc], is_heads: Bool) {
+  if is_heads {
+    shift(edit slacks, cycle, true, @forward)
   } else {
-    shift(edit slacks, cycle, false, backward)
+    shift(edit slacks, cycle, false, @backward)
   }
 }
 

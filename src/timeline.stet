@@ -38,7 +38,7 @@ type Timeline {
 }
 
 fn Timeline.new(network: Network) -> Timeline {
-  is_up = rounding.round(network, _ => true)  // Any rounding will do to start with.
+  is_up = rounding.round_by_heads(network)  // Any rounding will do to start with.
   Timeline {
     now: Nat.zero(),
     end: network.denominator,
