@@ -20,9 +20,7 @@ pub fn shift_keeps_the_mean(slacks: [Slack], cycle: [Arc], edge: Size) -> ProofO
     heads <= total
       and heads * on_heads[edge].down.value() + (total - heads) * on_tails[edge].down.value()
         == total * slacks[edge].down.value()
-      and span(on_heads[edge]) == span(slacks[edge])
-      and span(on_tails[edge]) == span(slacks[edge])
+      and on_heads[edge].span() == slacks[edge].span()
+      and on_tails[edge].span() == slacks[edge].span()
   )
 }
-
-spec fn span(slack: Slack) -> Int { slack.down.value() + slack.up.value() }

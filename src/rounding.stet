@@ -4,8 +4,8 @@
 // until it closes a cycle. Each shift around a cycle makes an edge whole for good.
 
 import ./coin { Coin }
-import ./network { Network, Slack }
-import ./shift { Shift }
+import ./network { Arc, Network, Slack, has_edge }
+import ./shift { Shift, moves_once, net_raises }
 import ./walk { Walk }
 
 // Returns, for each edge, whether it's rounded up. If the bits are fair, then an edge's chance of
@@ -26,6 +26,8 @@ pub fn round_by_heads(network: Network) -> List<Bool> {
 // A rounding between two tosses. It's a value, so that a proof or a test can follow both sides of
 // a coin.
 pub type Rounding { slacks: List<Slack>, walk: Walk, next: Step? }
+  claim @walk.is_on(@slacks)
+  claim is_next(@next, @walk, @slacks)
 
 // The shift that's waiting for its coin, and where in the walk's path its cycle begins.
 data Step { first: Size, shift: Shift }
@@ -41,8 +43,38 @@ pub fn Rounding.coin(self) -> Coin? { @next?.shift.coin() }
 
 // Makes the shift that the coin chose, and finds the next one.
 pub fn Rounding.advance(edit self, is_heads: Bool) {
+  // An edge that's whole stays as it is, and one more becomes whole. So the tosses come to an end.
+  claim @slacks.size == (old @slacks).size
+  claim every edge, slack in old @slacks {
+    if not slack.is_fractional() {
+      @slacks[edge].down.value() == slack.down.value()
+        and @slacks[edge].up.value() == slack.up.value()
+    }
+  }
+
+  claim any edge, slack in old @slacks {
+    slack.is_fractional() and not @slacks[edge].is_fractional()
+  }
+
   step = @next.take() else panic("a coin was waiting")
+  spec cycle = @walk.path[step.first..]
   step.shift.apply(edit @slacks, @walk.path[step.first..], is_heads)
+  prove every edge in 0..@slacks.size {
+    if not has_edge(cycle, edge) {
+      @slacks[edge].down.value() == (old @slacks)[edge].down.value()
+        and @slacks[edge].up.value() == (old @slacks)[edge].up.value()
+    }
+  } by {
+    moves_once(cycle, edge)
+  }
+
+  prove every arc in cycle {
+    net_raises(cycle, arc.edge) == if arc.raises { 1 } else { -1 }
+  } by {
+    moves_once(cycle, arc.edge)
+  }
+
+  prove @walk.reaches(@slacks)
   @walk.back_up_to(step.first)
   @next = next_step(edit @walk, @slacks)
 }
@@ -50,6 +82,15 @@ pub fn Rounding.advance(edit self, is_heads: Bool) {
 pub fn Rounding.rounded_up(self) -> List<Bool> { @slacks.map(slack => slack.up.is_zero()) }
 
 fn next_step(edit walk: Walk, slacks: [Slack]) -> Step? {
+  proved require walk.is_on(slacks)
+  claim walk.is_on(slacks) and is_next(result, walk, slacks)
+
   first = try walk.find_cycle(slacks)
   Step { first, shift: Shift.around(slacks, walk.path[first..]) }
+}
+
+// The step is the longest shift around the walk's cycle. If there's none, every edge is whole.
+spec fn is_next(next: Step?, walk: Walk, slacks: [Slack]) -> Bool {
+  step = next else return every slack in slacks { not slack.is_fractional() }
+  walk.closes_at(step.first) and step.shift.is_longest(slacks, walk.path[step.first..])
 }
