@@ -3,7 +3,9 @@
 // A balanced node can't have just one fractional edge, so a walk along such edges can always go on
 // until it closes a cycle. Each shift around a cycle makes an edge whole for good.
 
-import ./coin { Coin }
+part mean
+
+import ./coin { Coin, bits_read, heads_after, heads_left, is_toss }
 import ./network { Arc, Network, Slack, has_edge }
 import ./shift { Shift, moves_once, net_raises }
 import ./walk { Walk }
@@ -11,8 +13,22 @@ import ./walk { Walk }
 // Returns, for each edge, whether it's rounded up. If the bits are fair, then an edge's chance of
 // that is the fraction that it carried.
 pub fn round<E>(network: Network, next_bit: fn() -> Bool fails E) -> List<Bool> fails E {
+  claim if succeeds { is_reached_by(result, network, bits_read()) } except [next_bit]
+
   var rounding = Rounding(network)
-  while rounding.coin() is some(coin) { rounding.advance(coin.toss(next_bit)) }
+  spec first = rounding
+  prove started(network) == first
+  while rounding.coin() is some(coin) {
+    invariant leads_to(first, bits_read(), rounding) and rounding.has_spans_of(first)
+
+    spec (before, earlier) = (rounding, bits_read())
+    is_heads = coin.toss(next_bit)
+    rounding.advance(is_heads)
+    prove advanced(before, is_heads) == rounding
+    proof toss_leads_on(first, earlier, before, bits_read()[earlier.size..], is_heads, rounding)
+  }
+
+  proof end_is_reached(network, first, bits_read(), rounding)
   rounding.rounded_up()
 }
 
@@ -33,6 +49,8 @@ pub type Rounding { slacks: List<Slack>, walk: Walk, next: Step? }
 data Step { first: Size, shift: Shift }
 
 pub fn Rounding.new(network: Network) -> Rounding {
+  claim result.slacks == network.slacks
+
   var walk = Walk(network)
   next = next_step(edit walk, network.slacks)
   Rounding { slacks: network.slacks, walk, next }
@@ -43,6 +61,8 @@ pub fn Rounding.coin(self) -> Coin? { @next?.shift.coin() }
 
 // Makes the shift that the coin chose, and finds the next one.
 pub fn Rounding.advance(edit self, is_heads: Bool) {
+  claim @follows(old self, is_heads)
+
   // An edge that's whole stays as it is, and one more becomes whole. So the tosses come to an end.
   claim @slacks.size == (old @slacks).size
   claim every edge, slack in old @slacks {
@@ -87,6 +107,48 @@ fn next_step(edit walk: Walk, slacks: [Slack]) -> Step? {
 
   first = try walk.find_cycle(slacks)
   Step { first, shift: Shift.around(slacks, walk.path[first..]) }
+}
+
+// The claims above are written in these terms.
+
+// Given these bits, and whichever come later, each edge is certain to be rounded as `is_up` says.
+pub spec fn is_reached_by(is_up: [Bool], network: Network, bits: [Bool]) -> Bool {
+  is_up.size == network.slacks.size and every later: Later {
+    every edge in 0..is_up.size {
+      mean_given(network, bits + later.bits, edge)
+        == if is_up[edge] { network.denominator.value() } else { 0 }
+    }
+  }
+}
+
+// The waiting coin comes up heads with chance `heads() / total()`.
+spec fn Rounding.heads(self) -> Int {
+  if @next is some(step) { step.shift.backward.value() } else { 0 }
+}
+
+spec fn Rounding.total(self) -> Int {
+  if @next is some(step) { step.shift.forward.value() + step.shift.backward.value() } else { 0 }
+}
+
+// The edge's mean after the waiting shift, if the chance of heads were `heads / total()`.
+spec fn Rounding.mean(self, heads: Int, edge: Int) -> Int {
+  step = @next else return down_at(@slacks, edge)
+  down_at(@slacks, edge) + (heads - @heads()) * net_raises(@walk.path[step.first..], edge)
+}
+
+spec fn down_at(slacks: [Slack], edge: Int) -> Int {
+  if slacks.get(edge) is some(slack) { slack.down.value() } else { 0 }
+}
+
+spec fn Rounding.follows(self, before: Rounding, is_heads: Bool) -> Bool {
+  @has_spans_of(before) and every edge, slack in @slacks {
+    slack.down.value() == before.mean(if is_heads { before.total() } else { 0 }, edge)
+  }
+}
+
+spec fn Rounding.has_spans_of(self, other: Rounding) -> Bool {
+  @slacks.size == other.slacks.size
+    and every edge, slack in @slacks { slack.span() == other.slacks[edge].span() }
 }
 
 // The step is the longest shift around the walk's cycle. If there's none, every edge is whole.
