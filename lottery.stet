@@ -4,6 +4,7 @@ pub module
 
 import ./src/assignment
 import ./src/audit
+import ./src/coin { bits_read }
 import ./src/fraction
 import ./src/network { Network }
 import ./src/promises { Promises }
@@ -12,7 +13,7 @@ import ./src/reasons
 import ./src/refusal
 import ./src/rounding
 import ./src/rules
-import ./src/share
+import ./src/share { Part }
 import ./src/timeline
 import ./src/validation
 import ./src/wiring
@@ -30,6 +31,7 @@ pub type Share = share.Share
 // Shares and quotas that have been accepted, and are ready for any number of draws.
 pub type Table { promises: Promises, network: Network }
   claim rules.are_in_order(@promises.shares)
+  claim wiring.carries(@network, @promises, @promises.parts.size)
 
 // Makes a table from shares in any order. A cell that has none is promised nothing.
 pub fn Table.new(
@@ -119,6 +121,11 @@ fn cells_of(rows: [List<Fraction>]) -> List<Share> {
 pub fn Table.draw<E>(self, next_bit: fn() -> Bool fails E) -> Assignment fails E {
   claim if succeeds { @allows(result) }
 
+  // proved.stet goes on from here to the mean of a whole draw.
+  claim every bits: List<Bool> {
+    if succeeds and bits_read().is_prefix_of(bits) { @is_drawn_by(result, bits) }
+  } except [next_bit]
+
   @assignment(rounding.round(@network, next_bit))
 }
 
@@ -142,11 +149,20 @@ pub fn Table.outcomes(self) -> List<Outcome> {
 // Returns the assignment in which just these edges of the network are rounded up.
 fn Table.assignment(self, is_up: [Bool]) -> Assignment {
   claim @allows(result)
+  claim every part: Part {
+    if part is :cell(_, _) {
+      rules.awarded(result.awards, part) == @count_for(is_up, part, @promises.parts.size)
+    }
+  }
 
   var awards = List<Award>(), edge = 0
   for part, total in @promises.parts {
     invariant edge + _rest.size() == @promises.parts.size
     invariant rules.are_well_formed(awards)
+    invariant every cell: Part {
+      if cell is :cell(_, _) { rules.awarded(awards, cell) == @count_for(is_up, cell, edge) }
+    }
+
     invariant every award in awards {
       @promises.parts.keys()[..edge].has(:cell(award.claimant, award.item))
     }
@@ -166,4 +182,50 @@ pub spec fn Table.allows(self, drawn: Assignment) -> Bool {
   rules.is_rounding(drawn.awards, @promises.shares, @promises.quotas, @promises.denominator.value())
     and rules.keeps_limits(drawn.awards, @promises.quotas)
     and rules.are_well_formed(drawn.awards)
+}
+
+// What this part gets from the first edges, if they're rounded as `is_up` says.
+spec fn Table.count_for(self, is_up: [Bool], part: Part, edge_count: Int) -> Int {
+  edge = @promises.parts.keys().find(part) else return 0
+  if edge >= edge_count { return 0 }
+  @promises.parts.values()[edge].whole + if is_up.get(edge) == true { 1 } else { 0 }
+}
+
+// The rest is for proved.stet. Amounts are in units of `1 / denominator()`.
+
+internal spec fn Table.denominator(self) -> Int { @promises.denominator.value() }
+
+internal spec fn Table.promised(self, claimant: Int, item: Int) -> Int {
+  rules.promised(@promises.shares, :cell(claimant, item), @denominator())
+}
+
+// The cell's mean, given that a draw's bits begin with these.
+internal spec fn Table.mean_given(self, bits: [Bool], claimant: Int, item: Int) -> Int {
+  edge = @promises.parts.keys().find(:cell(claimant, item)) else return 0
+  @promises.parts.values()[edge].whole * @denominator() + rounding.mean_given(@network, bits, edge)
+}
+
+// Given these bits, each cell is certain to get what it got here.
+internal spec fn Table.is_drawn_by(self, drawn: Assignment, bits: [Bool]) -> Bool {
+  every claimant: Int {
+    every item: Int {
+      @mean_given(bits, claimant, item)
+        == rules.awarded(drawn.awards, :cell(claimant, item)) * @denominator()
+    }
+  }
+}
+
+internal proof fn Table.mean_is_fair(self, bits: [Bool], claimant: Int, item: Int) {
+  spec whole = @promised(claimant, item) / @denominator()
+  spec mean = @mean_given(bits, claimant, item)
+  claim @denominator() > 0
+  claim @mean_given([], claimant, item) == @promised(claimant, item)
+  claim whole * @denominator() <= mean <= (whole + 1) * @denominator()
+  claim @mean_given(bits + [false], claimant, item) + @mean_given(bits + [true], claimant, item)
+    == 2 * mean
+
+  if @promises.parts.keys().find(:cell(claimant, item)) is some(edge) {
+    prove whole == @promises.parts.values()[edge].whole
+    rounding.mean_is_fair(@network, bits, edge)
+  }
 }

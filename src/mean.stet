@@ -95,7 +95,7 @@ proof fn one_bit(rounding: Rounding, heads: Int, bit: Bool, edge: Int) {
 }
 
 // Any number of bits that may come later.
-pub spec data Later { bits: List<Bool> }
+spec data Later { bits: List<Bool> }
 
 // These bits take the first rounding to the other one.
 spec fn leads_to(first: Rounding, bits: [Bool], other: Rounding) -> Bool {
@@ -157,16 +157,20 @@ proof fn end_is_final(rounding: Rounding, later: [Bool], edge: Int) {
   claim rounding.mean_after(0, later, edge) == down_at(rounding.slacks, edge)
 }
 
-proof fn end_is_reached(network: Network, first: Rounding, bits: [Bool], last: Rounding) {
+proof fn end_is_reached(network: Network, first: Rounding, used: [Bool], last: Rounding) {
   require started(network) == first,
-    leads_to(first, bits, last),
+    leads_to(first, used, last),
     last.next is none,
     last.has_spans_of(first)
-  claim every later: Later {
+  claim every bits: List<Bool> {
     every edge, slack in last.slacks {
-      mean_given(network, bits + later.bits, edge) == slack.down.value()
+      if used.is_prefix_of(bits) { mean_given(network, bits, edge) == slack.down.value() }
     }
   } by {
-    end_is_final(last, later.bits, edge)
+    if used.is_prefix_of(bits) {
+      prove used + bits[used.size..] == bits
+      skip(first, used, last, Later { bits: bits[used.size..] }, edge)
+      end_is_final(last, bits[used.size..], edge)
+    }
   }
 }

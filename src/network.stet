@@ -33,6 +33,10 @@ pub fn Network.new(take denominator: Nat) -> Network {
 // Adds an edge that carries `remainder` units more than a whole number. Edges are numbered in the
 // order that they're added.
 pub fn Network.add_edge(edit self, from: Size, to: Size, take remainder: Nat) {
+  claim @denominator == old @denominator
+  claim @slacks.size == (old @slacks).size + 1 and @slacks[..@slacks.size - 1] == old @slacks
+  claim @slacks[@slacks.size - 1].down == remainder
+
   up = @denominator.checked_sub(remainder) else panic("a remainder is less than its denominator")
   slack = Slack { down: remainder, up }
   if not slack.is_whole() {

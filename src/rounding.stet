@@ -111,12 +111,13 @@ fn next_step(edit walk: Walk, slacks: [Slack]) -> Step? {
 
 // The claims above are written in these terms.
 
-// Given these bits, and whichever come later, each edge is certain to be rounded as `is_up` says.
-pub spec fn is_reached_by(is_up: [Bool], network: Network, bits: [Bool]) -> Bool {
-  is_up.size == network.slacks.size and every later: Later {
-    every edge in 0..is_up.size {
-      mean_given(network, bits + later.bits, edge)
-        == if is_up[edge] { network.denominator.value() } else { 0 }
+// Given any bits that begin with those that were read, each edge is certain to be rounded this way.
+pub spec fn is_reached_by(is_up: [Bool], network: Network, used: [Bool]) -> Bool {
+  is_up.size == network.slacks.size and every bits: List<Bool> {
+    if used.is_prefix_of(bits) {
+      every edge in 0..is_up.size {
+        mean_given(network, bits, edge) == if is_up[edge] { network.denominator.value() } else { 0 }
+      }
     }
   }
 }

@@ -16,13 +16,20 @@ type Groups = Nesting<(Side, Part)>
 
 // The edges are in the order of `promises.parts`, and then of the quotas.
 pub fn network_for(promises: Promises, quotas: [Quota], groups: Groups) -> Network {
+  claim carries(result, promises, promises.parts.size)
+
   var network = Network.new(promises.denominator), numbers = Map<Node, Size>()
   for part, total in promises.parts {
+    invariant network.slacks.size + _rest.size() == promises.parts.size
+    invariant carries(network, promises, network.slacks.size)
+
     (from, to) = ends_of_part(part, groups)
     network.add_edge(number_of(edit numbers, from), number_of(edit numbers, to), total.remainder)
   }
 
   for index, GroupTotal { total, .. } in promises.groups {
+    invariant carries(network, promises, promises.parts.size)
+
     (from, to) = ends_of_group(index, quotas[index].group, groups)
     network.add_edge(number_of(edit numbers, from), number_of(edit numbers, to), total.remainder)
   }
@@ -57,4 +64,13 @@ fn group_or(index: Size?, otherwise: Node) -> Node {
 fn number_of(edit numbers: Map<Node, Size>, node: Node) -> Size {
   next = numbers.size
   numbers.get_or_insert(node, next)
+}
+
+// This many of the network's first edges carry the remainders of the parts, in their order.
+pub spec fn carries(network: Network, promises: Promises, count: Int) -> Bool {
+  network.denominator == promises.denominator
+    and count <= min(network.slacks.size, promises.parts.size)
+    and every edge in 0..count {
+      network.slacks[edge].down == promises.parts.values()[edge].remainder
+    }
 }
