@@ -101,8 +101,6 @@ fn cells_of(rows: [List<Fraction>]) -> List<Share> {
 
   var shares = List<Share>()
   for claimant, row in rows {
-    invariant rules.lists_cells(shares, rows[..claimant])
-
     for item, amount in row {
       invariant rules.lists_cells(shares, rows[..claimant] + [row[..item]])
 

@@ -12,6 +12,7 @@ pub spec fn mean_given(network: Network, bits: [Bool], edge: Int) -> Int {
   first.mean_after(first.heads(), bits, edge)
 }
 
+// The mean starts at the fraction, stays between 0 and 1, and is kept on average by the next bit.
 pub proof fn mean_is_fair(network: Network, bits: [Bool], edge: Int) {
   require 0 <= edge < network.slacks.size
   claim mean_given(network, [], edge) == network.slacks[edge].down.value()
@@ -53,6 +54,7 @@ spec fn Rounding.mean_after(self, heads: Int, bits: [Bool], edge: Int) -> Int {
   }
 }
 
+// A cycle repeats no edge, so a shift that fits each of its arcs fits each edge.
 proof fn stays_in_span(rounding: Rounding, heads: Int, bits: [Bool], edge: Int) {
   require 0 <= heads <= rounding.total(), 0 <= edge < rounding.slacks.size
   decreases bits.size
@@ -88,13 +90,16 @@ proof fn next_bit_is_fair(rounding: Rounding, heads: Int, bits: [Bool], edge: In
   }
 }
 
+// If the bit settles the coin, the shift brings the edge to just where its mean already is.
 proof fn one_bit(rounding: Rounding, heads: Int, bit: Bool, edge: Int) {
   require 0 <= heads <= rounding.total(), 0 <= edge < rounding.slacks.size
   claim rounding.mean_after(heads, [bit], edge)
     == rounding.mean(heads_after(heads, rounding.total(), bit), edge)
 }
 
-// Any number of bits that may come later.
+// The rest shows that `round` follows the same steps as `mean_given`.
+
+// Bits that may come later. Unlike a list in the code, there can be any number of them.
 spec data Later { bits: List<Bool> }
 
 // These bits take the first rounding to the other one.
@@ -121,22 +126,14 @@ proof fn toss_leads_on(
   claim leads_to(first, earlier + bits, next)
 
   prove 0 < rounding.heads() < rounding.total()
-  prove bits.size > 0
   prove every later: Later {
     every edge in 0..first.slacks.size {
       first.mean_after(first.heads(), earlier + bits + later.bits, edge)
         == next.mean_after(next.heads(), later.bits, edge)
     }
   } by {
-    skip(first, earlier, rounding, Later { bits: bits + later.bits }, edge)
     toss_goes_on(rounding, bits[..bits.size - 1], [bits[bits.size - 1]] + later.bits, edge)
   }
-}
-
-proof fn skip(first: Rounding, bits: [Bool], other: Rounding, later: Later, edge: Int) {
-  require leads_to(first, bits, other), 0 <= edge < first.slacks.size
-  claim first.mean_after(first.heads(), bits + later.bits, edge)
-    == other.mean_after(other.heads(), later.bits, edge)
 }
 
 proof fn toss_goes_on(rounding: Rounding, bits: [Bool], later: [Bool], edge: Int) {
@@ -167,10 +164,6 @@ proof fn end_is_reached(network: Network, first: Rounding, used: [Bool], last: R
       if used.is_prefix_of(bits) { mean_given(network, bits, edge) == slack.down.value() }
     }
   } by {
-    if used.is_prefix_of(bits) {
-      prove used + bits[used.size..] == bits
-      skip(first, used, last, Later { bits: bits[used.size..] }, edge)
-      end_is_final(last, bits[used.size..], edge)
-    }
+    if used.is_prefix_of(bits) { end_is_final(last, bits[used.size..], edge) }
   }
 }

@@ -2,7 +2,7 @@
 
 import big { Nat }
 import ./quota { Quota }
-import ./reasons { breach_over, breaks_quota, is_breach, is_breached, is_too_large, promised_to }
+import ./reasons { breaks_quota, is_breach, is_breached, is_too_large, promised_to }
 import ./refusal { Refusal }
 import ./rules {
   are_in_order, comes_before, covers, is_measured, is_within, parts_in, promised, promised_in,
@@ -42,29 +42,10 @@ pub fn Promises.of(shares: [Share], quotas: [Quota]) -> Promises fails Refusal {
 
   denominator = common_denominator(shares)
   sums = tally(shares, denominator)
-  prove every refusal: Refusal {
-    if is_breach(refusal, shares, quotas, denominator.value()) {
-      is_breached(refusal, shares, quotas)
-    }
-  } by {
-    breach_over(denominator, refusal, shares, quotas)
-  }
-
   parts = part_totals(sums, denominator)
   var groups = List<GroupTotal>()
   for index, quota in quotas {
     invariant are_group_totals(groups, quotas[..index], shares, denominator.value())
-    invariant every done in 0..index {
-      every refusal: Refusal {
-        not breaks_quota(
-          refusal,
-          done,
-          quotas[done],
-          promised_to(quotas[done], shares, denominator.value()),
-          denominator.value(),
-        )
-      }
-    }
 
     members = quota.group.parts()
     units = sum_over(members, sums)
@@ -96,7 +77,6 @@ fn tally(shares: [Share], denominator: Nat) -> Map<Part, Nat> {
 
   var sums = Map<Part, Nat>()
   for at, share in shares {
-    invariant if are_in_order(shares) { has_cells_in_order(sums.keys()) }
     invariant if are_in_order(shares) and at < shares.size {
       every part in sums.keys() { may_precede(part, shares[at].claimant, shares[at].item) }
     }

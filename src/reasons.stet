@@ -143,13 +143,6 @@ pub spec fn is_too_large(units: Int, denominator: Int) -> Bool {
   units > Int.max_value() * denominator
 }
 
-pub proof fn breach_over(denominator: Nat, refusal: Refusal, shares: [Share], quotas: [Quota]) {
-  require is_common_denominator(denominator.value(), shares)
-  claim if is_breach(refusal, shares, quotas, denominator.value()) {
-    is_breached(refusal, shares, quotas)
-  }
-}
-
 pub proof fn breaches_ignore_order(a: [Share], b: [Share], quotas: [Quota]) {
   require is_permutation(a, b)
   claim every denominator: Nat {

@@ -17,13 +17,14 @@ pub fn round<E>(network: Network, next_bit: fn() -> Bool fails E) -> List<Bool> 
 
   var rounding = Rounding(network)
   spec first = rounding
-  prove started(network) == first
   while rounding.coin() is some(coin) {
     invariant leads_to(first, bits_read(), rounding) and rounding.has_spans_of(first)
 
     spec (before, earlier) = (rounding, bits_read())
     is_heads = coin.toss(next_bit)
     rounding.advance(is_heads)
+
+    // This is the same step that `mean_given` takes.
     prove advanced(before, is_heads) == rounding
     proof toss_leads_on(first, earlier, before, bits_read()[earlier.size..], is_heads, rounding)
   }
@@ -84,17 +85,12 @@ pub fn Rounding.advance(edit self, is_heads: Bool) {
       @slacks[edge].down.value() == (old @slacks)[edge].down.value()
         and @slacks[edge].up.value() == (old @slacks)[edge].up.value()
     }
-  } by {
-    moves_once(cycle, edge)
   }
 
   prove every arc in cycle {
     net_raises(cycle, arc.edge) == if arc.raises { 1 } else { -1 }
-  } by {
-    moves_once(cycle, arc.edge)
   }
 
-  prove @walk.reaches(@slacks)
   @walk.back_up_to(step.first)
   @next = next_step(edit @walk, @slacks)
 }

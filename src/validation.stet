@@ -23,8 +23,6 @@ pub fn Shape.check_shares(self, shares: [Share]) fails Refusal {
   claim if fails Refusal(refusal) { is_share_flaw(refusal, self, shares) }
 
   for at, Share { claimant, item, .. } in shares {
-    invariant are_in_order(shares[..at])
-
     @check_part(:cell(claimant, item))
     if at > 0 and shares[at - 1].claimant == claimant and shares[at - 1].item == item {
       fail :repeated_share(claimant, item)

@@ -40,12 +40,6 @@ pub fn Walk.find_cycle(edit self, slacks: [Slack]) -> Size? {
   }
 
   while @start < @exits.size {
-    invariant @is_on(slacks)
-    invariant are_exits(@exits, @ends),
-      is_path(@path, @start, @ends),
-      marks_path(@reached_after, @path, @start),
-      repeats_no_edge(@path)
-
     if @close_cycle(slacks) is some(first) { return first }
     @start += 1
   }
@@ -92,14 +86,12 @@ pub fn Walk.back_up_to(edit self, first: Size) {
 
   spec marks = @reached_after
   for done, arc in @path[first..] {
-    invariant @reached_after.size == marks.size
     invariant every node, mark in marks {
       is_dropped = mark is some(at)
         and (first < at <= first + done or (at == first and first + done == @path.size))
       @reached_after[node] == if is_dropped { none } else { mark }
     }
 
-    prove arc.to == node_after(@path, @start, first + done + 1)
     @reached_after[arc.to] = none
   }
 

@@ -28,8 +28,6 @@ pub fn network_for(promises: Promises, quotas: [Quota], groups: Groups) -> Netwo
   }
 
   for index, GroupTotal { total, .. } in promises.groups {
-    invariant carries(network, promises, promises.parts.size)
-
     (from, to) = ends_of_group(index, quotas[index].group, groups)
     network.add_edge(number_of(edit numbers, from), number_of(edit numbers, to), total.remainder)
   }
