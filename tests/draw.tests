@@ -1,5 +1,7 @@
 import lottery { Award, Fraction, Share, Table }
+import random
 import ./helpers { draw_with_seed, rows_of }
+import ./model { Example }
 
 data OutOfBits {}
 
@@ -37,6 +39,20 @@ test "neither the shares' order nor shares of 0 affect a draw" (seed: Int) {
   dense = Table.from_rows(rows_of(["0 1/2 1/2", "1/2 0 1/2", "1/2 1/2 0"]))
   sparse = Table(3, 3, [half(2, 1), half(0, 2), half(1, 0), half(2, 0), half(0, 1), half(1, 2)])
   expect draw_with_seed(dense, seed) == draw_with_seed(sparse, seed)
+}
+
+test "a random table gives the same draw from its rows and from shuffled shares" (seed: Int) {
+  example = Example(seed, 6)
+  var rng = random.new(seed), shares = List<Share>()
+  for (claimant, item) in example.cells() {
+    units = example.units[claimant][item]
+    if units == 0 and rng.below(2) == 0 { continue }
+    shares.push(Share { claimant, item, amount: Fraction(units, example.denominator) })
+  }
+
+  rng.shuffle(edit shares)
+  sparse = Table(9, 9, shares, example.quotas)
+  expect draw_with_seed(sparse, seed) == draw_with_seed(example.table(), seed)
 }
 
 expect Table.from_rows(rows_of(["1 0", "1"])) fails :uneven_row(1)
