@@ -11,12 +11,14 @@ pub data Shape { claimant_count: Size, item_count: Size }
 
 // The shares have to be in order of claimant and then item.
 pub fn Shape.check_shares(self, shares: [Share]) fails Refusal {
-  proved require every at in 1..shares.size {
+  // The order isn't a `proved require`, since every program that imports this would have to prove
+  // it.
+  spec is_sorted = every at in 1..shares.size {
     (shares[at - 1].claimant, shares[at - 1].item) <= (shares[at].claimant, shares[at].item)
   }
 
-  claim if succeeds { are_in_order(shares) }
-  claim if succeeds {
+  claim if succeeds and is_sorted { are_in_order(shares) }
+  claim if succeeds and is_sorted {
     every refusal: Refusal { not is_share_flaw(refusal, self, shares) }
   }
 
