@@ -18,11 +18,15 @@
 3. No outcome breaks a quota's limits.
 4. Quota groups on one side that overlap without nesting are refused, and nested ones never are.
 5. A listed lottery is short, and its chances are positive and add up to exactly 1.
-6. Anyone with the same table and the same bits gets the same draw.
+6. Anyone with the same table and the same bits gets the same draw, in later versions too.
+7. A table is only refused for a reason that's true of it.
 
 ## Other rules
-- The order of the shares, and whether shares of 0 are listed, make no difference to a draw. The
-  order of the quotas may change which assignment some bits give, though not any cell's mean.
+- The order of the shares or of a group's members, a quota's limits, and whether shares of 0 are
+  listed make no difference to a draw. The order of the quotas may change which assignment some bits
+  give, though not any cell's mean.
+- An `Assignment` that a caller builds has to keep its awards in order of claimant and then item,
+  with one for a cell. Nothing checks that, and `awards_to` and `count` may miss an award otherwise.
 - `outcomes` needn't list the same lottery that `draw` follows. Only their averages have to agree.
 - Groups that overlap without nesting are refused even if the cells that they share are all 0.
 - Equal groups count as nested, and a group may be empty.
