@@ -1,7 +1,7 @@
 // A whole outcome: who gets how many of what.
 
 import ./fraction { Fraction }
-import ./rules { are_well_formed, awarded }
+import ./rules { awarded }
 
 pub data Award { claimant: Int, item: Int, count: Int }
 
@@ -12,9 +12,7 @@ pub data Outcome { chance: Fraction, assignment: Assignment }
 
 // Returns what this claimant gets.
 pub fn Assignment.awards_to(self, claimant: Int) -> [Award] {
-  claim if are_well_formed(@awards) {
-    result == @awards.filter(award => award.claimant == claimant)
-  }
+  claim result == @awards.filter(award => award.claimant == claimant)
 
   rest = @awards[@awards.partition_point(award => award.claimant < claimant)..]
   rest[..rest.partition_point(award => award.claimant == claimant)]
@@ -22,7 +20,7 @@ pub fn Assignment.awards_to(self, claimant: Int) -> [Award] {
 
 // Returns how many of this item the claimant gets.
 pub fn Assignment.count(self, claimant: Int, item: Int) -> Int {
-  claim if are_well_formed(@awards) { result == awarded(@awards, :cell(claimant, item)) }
+  claim result == awarded(@awards, :cell(claimant, item))
 
   @awards_to(claimant).first_where(award => award.item == item)?.count else 0
 }
