@@ -25,8 +25,8 @@
 - The order of the shares or of a group's members, a quota's limits, and whether shares of 0 are
   listed make no difference to a draw. The order of the quotas may change which assignment some bits
   give, though not any cell's mean.
-- An `Assignment` that a caller builds has to keep its awards in order of claimant and then item,
-  with one for a cell. Nothing checks that, and `awards_to` and `count` may miss an award otherwise.
+- An `Assignment` that a caller builds or edits has to keep its awards in order of claimant and then
+  item, with one for a cell. Breaking that is a panic, or an error when one is read from saved data.
 - `outcomes` needn't list the same lottery that `draw` follows. Only their averages have to agree.
 - Groups that overlap without nesting are refused even if the cells that they share are all 0.
 - Equal groups count as nested, and a group may be empty.

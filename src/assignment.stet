@@ -5,8 +5,13 @@ import ./rules { awarded }
 
 pub data Award { claimant: Int, item: Int, count: Int }
 
-// The awards are in order of claimant and then item, and each has a count of at least 1.
+// The awards are in order of claimant and then item, with at most one for a cell. The lookups rely
+// on that, so to sort the awards another way, copy them first. A table's awards each have a count
+// of at least 1.
 pub data Assignment { awards: List<Award> }
+  where every at in 1..awards.size {
+    (awards[at - 1].claimant, awards[at - 1].item) < (awards[at].claimant, awards[at].item)
+  }
 
 pub data Outcome { chance: Fraction, assignment: Assignment }
 
