@@ -12,7 +12,7 @@ pub data Example { units: List<List<Int>>, denominator: Int, quotas: List<Quota>
 pub fn Example.new(seed: Int, side: Int) -> Example {
   var rng = random.new(seed)
   (height, width) = (rng.between(1, side), rng.between(1, side))
-  denominator = [2, 3, 4, 6, 7, 12, 60, 97][rng.below(8)]
+  denominator = [2, 3, 4, 6, 7, 12, 60, 97, 1_000_003][rng.below(9)]
   most = denominator * rng.between(1, 2)
   units = List.filled_by(height, _ => {
     List.filled_by(width, _ => if rng.below(5) == 0 { 0 } else { rng.between(0, most) })
@@ -42,6 +42,13 @@ pub fn Example.new(seed: Int, side: Int) -> Example {
 }
 
 fn nested_sets(edit rng: Rng, size: Int) -> List<List<Int>> {
+  // Unrelated sets seldom nest deeply, so sometimes there's a whole tree instead.
+  if rng.below(4) == 0 {
+    var members = List.filled_by(size, at => at)
+    rng.shuffle(edit members)
+    return tree_of(edit rng, members)
+  }
+
   var sets = List<List<Int>>()
   for _ in 0..rng.between(0, size) {
     set = List.filled_by(size, at => at).filter(_ => rng.below(2) == 0)
@@ -49,6 +56,14 @@ fn nested_sets(edit rng: Rng, size: Int) -> List<List<Int>> {
   }
 
   sets
+}
+
+// Cuts the members in two again and again, and lists each piece up to twice.
+fn tree_of(edit rng: Rng, members: [Int]) -> List<List<Int>> {
+  top = List.filled(rng.below(3), copy members)
+  if members.size == 1 { return top }
+  cut = rng.between(1, members.size - 1)
+  top + tree_of(edit rng, members[..cut]) + tree_of(edit rng, members[cut..])
 }
 
 fn nests(a: [Int], b: [Int]) -> Bool {

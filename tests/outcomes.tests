@@ -5,8 +5,14 @@ import ./model { Example }
 
 // Returns the outcome's chance in units of `1 / denominator`.
 fn weight(outcome: Outcome, denominator: Int) -> Int {
-  chances = List.filled_by(denominator + 1, units => Fraction(units, denominator))
-  chances.find(outcome.chance) else panic("a chance is a multiple of the shares' unit")
+  above = outcome.chance.numerator.to_integer().to_int() else panic("a numerator is small")
+  below = outcome.chance.denominator.to_integer().to_int() else panic("a denominator is small")
+  units = above * denominator / below
+  if Fraction(units, denominator) != outcome.chance {
+    panic("a chance is a multiple of the shares' unit")
+  }
+
+  units
 }
 
 test "a listed lottery is short, keeps every total, and averages to the table" (seed: Int) {
