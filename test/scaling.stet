@@ -26,4 +26,38 @@ fn check_raffle(size: Size) {
   check_listing("a raffle", size, 1, shares)
 }
 
-fn main() { check_raffle(200_000) }
+// The denominator limits the list's length, so a small one makes many edges flip at once. Each
+// claimant has a share of one item from each of `choices` runs, which keeps those items distinct.
+fn check_random(claimants: Size, items: Size, choices: Size, denominator: Int, group_size: Size) {
+  var rng = random.new(claimants + items), shares = List<Share>()
+  for claimant in 0..claimants {
+    for run in 0..choices {
+      item = run * (items / choices) + rng.below(items / choices)
+      amount = Fraction(rng.between(1, denominator - 1), denominator)
+      shares.push(Share { claimant, item, amount })
+    }
+  }
+
+  quotas = blocks(claimants, group_size).map(block => Quota { group: :claimants(block) })
+    + blocks(items, group_size).map(block => Quota { group: :items(block) })
+  name = "{claimants} by {items}, over {denominator}, in groups of {group_size}"
+  check_listing(name, claimants, items, shares, quotas)
+}
+
+fn blocks(count: Size, size: Size) -> List<List<Int>> {
+  List.filled_by(count / size, block => List.filled_by(size, at => block * size + at))
+}
+
+fn main() {
+  check_raffle(200_000)
+
+  // These are tall, wide, dense, and sparse with long paths. Each has about 120,000 shares.
+  shapes = [(60_000, 2, 2), (2, 60_000, 60_000), (350, 350, 350), (40_000, 40_000, 3)]
+  for (claimants, items, choices) in shapes {
+    for denominator in [2, 5] {
+      for group_size in [1, 1_000] {
+        check_random(claimants, items, choices, denominator, group_size)
+      }
+    }
+  }
+}
