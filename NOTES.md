@@ -28,6 +28,7 @@
 - An `Assignment` that a caller builds or edits has to keep its awards in order of claimant and then
   item, with one for a cell. Breaking that is a panic, or an error when one is read from saved data.
 - `outcomes` needn't list the same lottery that `draw` follows. Only their averages have to agree.
+  Unlike a draw, the list may change from one version to the next.
 - Groups that overlap without nesting are refused even if the cells that they share are all 0.
 - Equal groups count as nested, and a group may be empty.
 - A table is refused if it has two shares for one cell, rows of different lengths, a claimant or an

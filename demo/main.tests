@@ -6,11 +6,12 @@ test "the demo lists its lottery, and draws one assignment" {
   expect code == 0
 
   lines = stdout.out.utf8_lossy().lines().map(line => "{line}")
-  expect lines.size == 5 and lines[4].starts_with("drawn: Ann: ")
-  expect lines[..4] == [
+  expect lines.size == 6 and lines[5].starts_with("drawn: Ann: ")
+  expect lines[..5] == [
     "1/6 Ann: study, Bo: attic, Cy: garden",
-    "1/6 Ann: garden, Bo: attic, Cy: study",
-    "1/3 Ann: attic, Bo: garden, Di: study",
     "1/3 Ann: attic, Bo: study, Cy: garden",
+    "1/6 Ann: attic, Bo: garden, Cy: study",
+    "1/6 Ann: attic, Bo: garden, Di: study",
+    "1/6 Ann: garden, Bo: attic, Di: study",
   ]
 }

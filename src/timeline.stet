@@ -2,9 +2,10 @@
 //
 // Picture a clock that runs from 0 to the denominator. Each edge has to spend as long rounded up as
 // its remainder, and the rest of the time rounded down. A rounding is kept until some edge has used
-// up its time on one side. That edge then flips for good, along with a cycle of edges that still
-// have time on their other side. There's always such a cycle, because the average of the time
-// that's left is balanced too, and differs from the present rounding in just those edges.
+// up its time on one side. The edges that are due then flip for good, and the balance is restored
+// by flipping paths of edges that still have time on their other side. There are always such paths,
+// because the average of the time that's left is balanced too, and differs from the present
+// rounding in just those edges.
 //
 // Each change fixes an edge that the fixed ones didn't yet determine. So there are no more changes
 // than the network has independent cycles.
@@ -33,8 +34,6 @@ type Timeline {
   is_fixed: List<Bool>,
   // The arcs of edges that weren't fixed when the clock last stopped.
   exits: List<List<Arc>>,
-  // For each node that a search has reached, the node before it and the edge between them.
-  reached_by: List<(Size, Size)?>,
 }
 
 fn Timeline.new(network: Network) -> Timeline {
@@ -48,7 +47,6 @@ fn Timeline.new(network: Network) -> Timeline {
     is_fixed: network.slacks.map(slack => slack.is_whole()),
     is_up,
     exits: network.exits,
-    reached_by: List.filled(network.exits.size, none),
   }
 }
 
@@ -64,17 +62,22 @@ fn Timeline.next_deadline(self) -> Nat {
 // Moves the clock on, and flips every edge that's then due.
 fn Timeline.advance_to(edit self, take moment: Nat) {
   @now = moment
+
+  // How much more enters each node than leaves it.
+  var surplus = List.filled(@exits.size, 0)
   for node in 0..@exits.size {
     for at in 0..@exits[node].size {
       arc = @exits[node][at]
       if @can_cross(arc) and @deadlines[arc.edge] == @now {
-        for edge in @find_path(arc.to, node) { @flip(edge) }
         @flip(arc.edge)
+        surplus[node] -= 1
+        surplus[arc.to] += 1
       }
     }
   }
 
   for edit arcs in @exits { arcs.retain(arc => not @is_fixed[arc.edge]) }
+  while surplus.any(units => units > 0) { @pass_on(edit surplus) }
 }
 
 // Whether crossing this arc would flip its edge to a side on which it still has time.
@@ -89,29 +92,58 @@ fn Timeline.flip(edit self, edge: Size) {
   @is_fixed[edge] = @deadlines[edge] == @end
 }
 
-// Returns the edges of a path whose arcs can all be crossed. It goes on from the newest node,
-// because in a dense table a breadth-first search would scan every cell before its third step.
-fn Timeline.find_path(edit self, start: Size, goal: Size) -> List<Size> {
-  var open: List<Size> = [start], reached = List<Size>()
-  while @reached_by[goal] is none {
-    node = open.pop() else panic("an edge that's due lies on a cycle that can flip")
+// Passes units from each surplus to its nearest shortage, until those paths are used up. It's one
+// round of Dinic's method. Much of a table can be due at once, so the paths share one search, and
+// no arc is tried twice.
+fn Timeline.pass_on(edit self, edit surplus: [Int]) {
+  distances = @distances_to_shortage(surplus)
+  var tried = List<Size>.filled(@exits.size, 0), path = List<Arc>()
+  for start in 0..@exits.size {
+    while surplus[start] > 0 {
+      node = path.last()?.to else start
+      if surplus[node] < 0 {
+        for arc in path { @flip(arc.edge) }
+        path.clear()
+        surplus[start] -= 1
+        surplus[node] += 1
+      } else if tried[node] < @exits[node].size {
+        arc = @exits[node][tried[node]]
+        tried[node] += 1
+        is_nearer = distances[arc.to] is some(rest) and distances[node] == rest + 1
+        if is_nearer and @can_cross(arc) { path.push(arc) }
+      } else if path.pop() is none {
+        break
+      }
+    }
+  }
+}
+
+// Returns how many arcs each node has to cross to reach a shortage. The search ends at the
+// farthest surplus, so nodes that no path needs may have none.
+fn Timeline.distances_to_shortage(self, surplus: [Int]) -> List<Size?> {
+  var distances = List<Size?>.filled(surplus.size, none), open = Deque<(Size, Size)>()
+  for node, units in surplus {
+    if units < 0 {
+      distances[node] = 0
+      open.push_back((node, 0))
+    }
+  }
+
+  var unreached = surplus.count(units => units > 0)
+  while unreached > 0 {
+    (node, distance) = open.pop_front() else panic("a surplus can reach a shortage")
+
+    // The search runs backward. An edge that isn't fixed can be crossed in just one direction.
     for arc in @exits[node] {
-      if @can_cross(arc) and arc.to != start and @reached_by[arc.to] is none {
-        @reached_by[arc.to] = (node, arc.edge)
-        reached.push(arc.to)
-        open.push(arc.to)
+      if distances[arc.to] is none and not @can_cross(arc) {
+        distances[arc.to] = distance + 1
+        open.push_back((arc.to, distance + 1))
+        if surplus[arc.to] > 0 { unreached -= 1 }
       }
     }
   }
 
-  var edges = List<Size>(), at = goal
-  while @reached_by[at] is some((before, edge)) {
-    edges.push(edge)
-    at = before
-  }
-
-  for node in reached { @reached_by[node] = none }
-  edges
+  distances
 }
 
 fn minus(later: Nat, earlier: Nat) -> Nat {
