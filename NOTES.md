@@ -1,6 +1,18 @@
 # Notes
 
 ## Open questions about the spec
+- **Is it the same table if its quotas are in another order?** Here it isn't: the order may change
+  which assignment some bits give, though not any cell's mean. So it has to be published with the
+  table, before the bits are known. Sorting the quotas would end that, but change published draws.
+- **How large a table has to work?** The spec gives no size, and nothing is refused for its cost.
+  README.md describes two kinds of table whose cost grows with the square of their size.
+  - A draw is slow if its cycles keep following one long chain. Choosing shorter cycles would change
+    published draws, and keeping them would take a dynamic tree in place of the proved walk.
+  - Unrelated denominators fill memory, since every amount is kept over one common denominator.
+    Giving each its own would add a gcd to every step, and need a new proof of the mean.
+- **Should the whole table's total be rounded too?** The spec doesn't list it, so it's only kept if
+  a quota covers every claimant or every item. Two people who each have half of a different room may
+  get 0, 1 or 2 rooms between them. Always keeping it would change published draws.
 - **What is a quota?** The spec promises that a group gets its fractional total rounded up or down,
   and also that it stays "within its quota". Here a quota is a group with optional whole limits,
   `at_least` and `at_most`. A table whose shares break a limit is refused, since no lottery could
@@ -23,8 +35,7 @@
 
 ## Other rules
 - The order of the shares or of a group's members, a quota's limits, and whether shares of 0 are
-  listed make no difference to a draw. The order of the quotas may change which assignment some bits
-  give, though not any cell's mean.
+  listed make no difference to a draw.
 - An `Assignment` that a caller builds or edits has to keep its awards in order of claimant and then
   item, with one for a cell. Breaking that is a panic, or an error when one is read from saved data.
 - `outcomes` needn't list the same lottery that `draw` follows. Only their averages have to agree.
@@ -35,4 +46,3 @@
   item that's out of range, or a group that lists a member twice.
 - Counts are Ints, so a table is refused if a cell, row, column or group rounds up past 2^63 - 1.
 - A fraction is never negative, and a decimal is taken as written: "0.333" isn't a third.
-- The total of the whole table is only kept rounded if a quota covers every claimant or every item.

@@ -112,7 +112,8 @@ fn cells_of(rows: [List<Fraction>]) -> List<Share> {
 }
 
 // Draws one assignment. If the bits are fair and independent, each cell's expected count is exactly
-// its share. The same table and bits always give the same assignment.
+// its share. The same table and bits always give the same assignment. The order of the quotas is
+// part of the table.
 //
 // No number of bits is always enough, since a third has no end in binary. If `next_bit` fails, so
 // does the draw.
