@@ -1,27 +1,9 @@
 # Notes
 
 ## Open questions about the spec
-- **Is it the same table if its quotas are in another order?** Here it isn't: the order may change
-  which assignment some bits give, though not any cell's mean. So it has to be published with the
-  table, before the bits are known. Sorting the quotas would end that, but change published draws.
-- **How large a table has to work?** The spec gives no size, and nothing is refused for its cost.
-  README.md describes two kinds of table whose cost grows with the square of their size.
-  - A draw is slow if its cycles keep following one long chain. Choosing shorter cycles would change
-    published draws, and keeping them would take a dynamic tree in place of the proved walk.
-  - Unrelated denominators fill memory, since every amount is kept over one common denominator.
-    Giving each its own would add a gcd to every step, and need a new proof of the mean.
-- **Should the whole table's total be rounded too?** The spec doesn't list it, so it's only kept if
-  a quota covers every claimant or every item. Two people who each have half of a different room may
-  get 0, 1 or 2 rooms between them. Always keeping it would change published draws.
-- **What is a quota?** The spec promises that a group gets its fractional total rounded up or down,
-  and also that it stays "within its quota". Here a quota is a group with optional whole limits,
-  `at_least` and `at_most`. A table whose shares break a limit is refused, since no lottery could
-  keep both the shares and the limit. A row or a column has no limit until a quota gives it one.
-- **Which groups can have a quota?** Those that nest with their side's rows or columns: some whole
-  rows, part of one row, some whole columns, or part of one column. Any other set of cells overlaps
-  a row and a column without nesting, so there's no way to write it.
-- **How short is a short lottery?** At most one outcome more than the table has fractional cells.
-  It needn't be the shortest, which is NP-hard to find.
+- **What if only the fitted shares are too large to count?** A fit may raise a total that has no
+  limit past 2^63 - 1. No table can hold those shares, so the fit is refused as `:too_large`, whatever
+  the tolerance. Keeping such a total down instead would be a limit that nobody stated.
 
 ## Rules that must always hold
 1. On average I get exactly the share that I was promised, in a draw and in a listed lottery.
@@ -32,8 +14,23 @@
 5. A listed lottery is short, and its chances are positive and add up to exactly 1.
 6. Anyone with the same table and the same bits gets the same draw, in later versions too.
 7. A table is only refused for a reason that's true of it.
+8. A fitted table keeps every limit and moves no share by more than the tolerance. It never gives me
+   a chance of something that I had no share of, or takes away a unit that I was certain of.
+9. No other fit is more even, so anyone with the same shares and quotas gets the same fit, in later
+   versions too.
+10. A fit is only refused for a reason that's true.
 
 ## Other rules
+- The order of the quotas is part of a table for a draw. It may change which assignment some bits
+  give, so it has to be published with the table, before the bits are known.
+- No table is refused for its cost.
+- The whole table's total is rounded only if a quota covers it. Two people who each have half of a
+  different room may get 0, 1 or 2 rooms between them.
+- A quota is a group with optional whole limits, and a row or a column has no limit until a quota
+  gives it one. A group is some whole rows, part of one row, some whole columns or part of one column.
+- A table that's made in the ordinary way is never fitted. It's refused if its shares break a limit.
+- A short lottery has at most one outcome more than the table has fractional cells. It needn't be the
+  shortest.
 - The order of the shares or of a group's members, a quota's limits, and whether shares of 0 are
   listed make no difference to a draw.
 - An `Assignment` that a caller builds or edits has to keep its awards in order of claimant and then
@@ -46,3 +43,15 @@
   item that's out of range, or a group that lists a member twice.
 - Counts are Ints, so a table is refused if a cell, row, column or group rounds up past 2^63 - 1.
 - A fraction is never negative, and a decimal is taken as written: "0.333" isn't a third.
+
+### Fitting
+- A fit keeps every stated limit, and any other total may move. A whole share stays as it is, and any
+  other stays between the whole numbers on either side of it, and may reach one.
+- The best fit has the smallest largest change, then the smallest second largest, and so on. Neither
+  the tolerance nor the order of the shares, quotas or members affects it.
+- A fit is refused first for any ordinary reason but a broken limit, then if there's no fit at all,
+  and then if the best fit's largest change is more than the tolerance. An equal change is accepted.
+- If there's no fit, the refusal names quotas that can't be kept together, though they could without
+  any one of them. They're in order of position. Which such set is named may change between versions.
+- There's one fitted share for each that was given, even if it was 0 or has become 0.
+- A fitted table draws and lists as an ordinary table of the fitted shares and the same quotas does.
