@@ -1,0 +1,167 @@
+// Balances a network whose links have bounds, or finds the nodes that keep it from balancing.
+//
+// Some links also have to keep within a cap, up or down. That's an argument and not part of their
+// bounds, since a search tries many caps.
+
+import big { Integer, Nat }
+import ./network { Arc }
+
+// A bound of none is no bound.
+pub data Bounds { least: Integer? = none, most: Integer? = none }
+
+pub data Link { from: Size, to: Size, bounds: Bounds, is_capped: Bool }
+
+pub type Flow {
+  pub readonly links: List<Link>,
+  pub readonly amounts: List<Integer>,
+  exits: List<List<Arc>>,
+  // How much more enters each node than leaves it.
+  surpluses: List<Integer>,
+}
+
+// Some nodes that have a surplus between them, and no room to pass it on.
+pub data Jam {
+  is_inside: List<Bool>,
+  surplus: Nat,
+  // How many links would take more of the surplus out, if the cap were higher.
+  capped_exits: Size,
+}
+
+// Each link starts as near to 0 as its bounds allow. A capped link's bounds have to allow 0.
+pub fn Flow.new(node_count: Size, take links: List<Link>) -> Flow {
+  var exits = List.filled(node_count, List<Arc>())
+  for edge, Link { from, to, .. } in links {
+    exits[from].push(Arc { edge, to, raises: true })
+    exits[to].push(Arc { edge, to: from, raises: false })
+  }
+
+  zero = Integer.from_int(0)
+  amounts = List.filled(links.size, zero)
+  var flow = Flow { links, amounts, exits, surpluses: List.filled(node_count, zero) }
+  for edge in 0..flow.links.size { flow.keep_bounds(edge) }
+  flow
+}
+
+pub fn Flow.set_bounds(edit self, edge: Size, take bounds: Bounds) {
+  @links[edge].bounds = bounds
+  @keep_bounds(edge)
+}
+
+fn Flow.keep_bounds(edit self, edge: Size) {
+  Bounds { least, most } = @links[edge].bounds
+  if least is some(bound) and @amounts[edge].compare(bound) < 0 {
+    @raise(edge, bound.sub(@amounts[edge]))
+  } else if most is some(bound) and @amounts[edge].compare(bound) > 0 {
+    @raise(edge, bound.sub(@amounts[edge]))
+  }
+}
+
+fn Flow.raise(edit self, edge: Size, change: Integer) {
+  (from, to) = (@links[edge].from, @links[edge].to)
+  @amounts[edge] = @amounts[edge].add(change)
+  @surpluses[from] = @surpluses[from].sub(change)
+  @surpluses[to] = @surpluses[to].add(change)
+}
+
+// Moves each surplus to the nodes that are short. Returns none if that balances every node. No
+// capped link may be past the cap to begin with.
+//
+// It's the push-relabel method, with every node's distance found afresh for each pass.
+pub fn Flow.balance(edit self, cap: Nat) -> Jam? {
+  loop {
+    (order, distances) = @distances_to_shortages(cap)
+    if order.is_empty() { return none }
+    if not order.any(node => @surpluses[node].sign() > 0) { return @jam(cap) }
+    for node in reverse order { @pass_on(node, distances, cap) }
+  }
+}
+
+// Also lists the nodes that can reach a shortage, with the nearest first.
+fn Flow.distances_to_shortages(self, cap: Nat) -> (List<Size>, List<Size?>) {
+  var order = List<Size>(), distances = List<Size?>.filled(@exits.size, none), done = 0
+  for node, surplus in @surpluses {
+    if not surplus.negative { continue }
+    order.push(node)
+    distances[node] = 0
+  }
+
+  while done < order.size {
+    node = order[done]
+    distance = distances[node] else panic("a listed node has a distance")
+    for arc in @exits[node] {
+      if distances[arc.to] is none and @has_room(arc.edge, not arc.raises, cap) {
+        order.push(arc.to)
+        distances[arc.to] = distance + 1
+      }
+    }
+
+    done += 1
+  }
+
+  (order, distances)
+}
+
+// Passes as much of this node's surplus as will go to the nodes that are one step nearer.
+fn Flow.pass_on(edit self, node: Size, distances: [Size?], cap: Nat) {
+  for at in 0..@exits[node].size {
+    if @surpluses[node].sign() <= 0 { return }
+    Arc { edge, to, raises } = @exits[node][at]
+    is_nearer = distances[to] is some(distance) and distances[node] == distance + 1
+    if not is_nearer or not @has_room(edge, raises, cap) { continue }
+
+    var change = if raises { copy @surpluses[node] } else { @surpluses[node].neg() }
+    if @end(edge, raises, cap) is some(end) {
+      room = end.sub(@amounts[edge])
+      if room.magnitude.compare(change.magnitude) < 0 { change = room }
+    }
+
+    @raise(edge, change)
+  }
+}
+
+// Returns how high or low the link's amount may go.
+fn Flow.end(self, edge: Size, raises: Bool, cap: Nat) -> Integer? {
+  Link { bounds, is_capped, .. } = @links[edge]
+  bound = if raises { bounds.most } else { bounds.least }
+  if not is_capped or (bound is some(end) and end.magnitude.compare(cap) <= 0) { return bound }
+  Integer.from_sign_and_magnitude(not raises, cap)
+}
+
+fn Flow.has_room(self, edge: Size, raises: Bool, cap: Nat) -> Bool {
+  amount = @amounts[edge]
+  is_growing = amount.is_zero() or amount.negative != raises
+  is_at_cap = @links[edge].is_capped and is_growing and amount.magnitude.compare(cap) >= 0
+  not is_at_cap and not @is_at_bound(edge, raises)
+}
+
+fn Flow.is_at_bound(self, edge: Size, raises: Bool) -> Bool {
+  bounds = @links[edge].bounds
+  if raises {
+    bounds.most is some(most) and most == @amounts[edge]
+  } else {
+    bounds.least is some(least) and least == @amounts[edge]
+  }
+}
+
+// Gathers all the nodes that the surpluses can reach.
+fn Flow.jam(self, cap: Nat) -> Jam {
+  var is_inside = @surpluses.map(surplus => surplus.sign() > 0), surplus = Nat.zero(), done = 0
+  var nodes = List<Size>.filled_by(is_inside.size, node => node).filter(node => is_inside[node])
+  for node in nodes { surplus = surplus.add(@surpluses[node].magnitude) }
+  while done < nodes.size {
+    for arc in @exits[nodes[done]] {
+      if not is_inside[arc.to] and @has_room(arc.edge, arc.raises, cap) {
+        nodes.push(arc.to)
+        is_inside[arc.to] = true
+      }
+    }
+
+    done += 1
+  }
+
+  capped_exits = nodes.sum(node => {
+    @exits[node].count(arc => not is_inside[arc.to] and not @is_at_bound(arc.edge, arc.raises))
+  })
+
+  Jam { is_inside, surplus, capped_exits }
+}
