@@ -4,6 +4,7 @@
 // bounds, since a search tries many caps.
 
 import big { Integer, Nat }
+import graph { Graph }
 import ./network { Arc }
 
 // A bound of none is no bound.
@@ -14,6 +15,7 @@ pub data Link { from: Size, to: Size, bounds: Bounds, is_capped: Bool }
 pub type Flow {
   pub readonly links: List<Link>,
   pub readonly amounts: List<Integer>,
+  // The arcs that leave each node. A link that's been fixed has none.
   exits: List<List<Arc>>,
   // How much more enters each node than leaves it.
   surpluses: List<Integer>,
@@ -54,6 +56,50 @@ fn Flow.keep_bounds(edit self, edge: Size) {
   } else if most is some(bound) and @amounts[edge].compare(bound) > 0 {
     @raise(edge, bound.sub(@amounts[edge]))
   }
+}
+
+// Brings each capped link back within the cap, unless it's been fixed.
+pub fn Flow.keep_cap(edit self, cap: Nat) {
+  for node in 0..@exits.size {
+    for at in 0..@exits[node].size {
+      edge = @exits[node][at].edge
+      if @links[edge].is_capped and @amounts[edge].magnitude.compare(cap) > 0 {
+        end = Integer.from_sign_and_magnitude(@amounts[edge].negative, cap)
+        @raise(edge, end.sub(@amounts[edge]))
+      }
+    }
+  }
+}
+
+// Counts everything in units that are `factor` times as fine.
+pub fn Flow.refine(edit self, factor: Integer) {
+  for edit amount in @amounts { amount = amount.mul(factor) }
+  for edit surplus in @surpluses { surplus = surplus.mul(factor) }
+  for edit link in @links {
+    link.bounds = Bounds {
+      least: link.bounds.least.map(least => least.mul(factor)),
+      most: link.bounds.most.map(most => most.mul(factor)),
+    }
+  }
+}
+
+// Fixes each link that can't move without some link passing a bound or the cap.
+pub fn Flow.fix_forced(edit self, cap: Nat) {
+  ranks = @ranks(cap)
+  for node in 0..@exits.size { @exits[node].retain(arc => ranks[arc.to] == ranks[node]) }
+}
+
+// Ranks the nodes so that there's never room to pass an amount to a higher rank. Two nodes have the
+// same rank just when each can pass an amount to the other.
+pub fn Flow.ranks(self, cap: Nat) -> List<u32> {
+  var steps = List<(Int, Int)>()
+  for edge, Link { from, to, .. } in @links {
+    if @has_room(edge, true, cap) { steps.push((from, to)) }
+    if @has_room(edge, false, cap) { steps.push((to, from)) }
+  }
+
+  room = Graph.from_edges(@exits.size, steps) else panic("each link is between two of the nodes")
+  room.strongly_connected_components().labels
 }
 
 fn Flow.raise(edit self, edge: Size, change: Integer) {
