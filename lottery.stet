@@ -2,9 +2,11 @@
 
 pub module
 
+import big { Nat }
 import ./src/assignment
 import ./src/audit
 import ./src/coin { bits_read }
+import ./src/fitting
 import ./src/fraction
 import ./src/network { Network }
 import ./src/promises { Promises }
@@ -20,6 +22,7 @@ import ./src/wiring
 
 pub type Assignment = assignment.Assignment
 pub type Award = assignment.Award
+pub type FitRefusal = refusal.FitRefusal
 pub type Fraction = fraction.Fraction
 pub type FractionError = fraction.FractionError
 pub type Group = quota.Group
@@ -91,9 +94,55 @@ pub fn Table.from_rows(rows: [List<Fraction>], quotas: [Quota] = []) -> Table fa
 
   claim if fails Refusal(refusal) { reasons.applies_to_rows(refusal, rows, given, quotas) }
 
-  item_count = rows.first()?.size else 0
-  if rows.find_where(row => row.size != item_count) is some(uneven) { fail :uneven_row(uneven) }
-  Table.new(rows.size, item_count, cells_of(rows), quotas)
+  Table.new(rows.size, width_of(rows), cells_of(rows), quotas)
+}
+
+// A table whose shares have been moved to keep its quotas' limits.
+pub type Fit {
+  // It promises the fitted shares, and not those that were given.
+  pub readonly table: Table,
+  // There's one for each that was given, in order of claimant and then item.
+  pub readonly shares: List<Share>,
+  // The furthest that any share has moved, up or down.
+  pub readonly largest_change: Fraction,
+}
+
+// Makes a table from shares that may miss their limits, by moving them as evenly as it can. The
+// largest change is as small as it can be, then the second largest, and so on. A whole share stays
+// as it is, and no other passes a whole number. A total that has no limit may move.
+//
+// The tolerance doesn't steer the fit: one whose largest change is more than that is refused.
+pub fn Fit.new(
+  claimant_count: Size,
+  item_count: Size,
+  shares: [Share],
+  quotas: [Quota],
+  tolerance: Fraction,
+) -> Fit fails Refusal | FitRefusal {
+  ordered = shares.sorted_by(each => (each.claimant, each.item))
+  fitted = fitting.best_fit(validation.Shape { claimant_count, item_count }, ordered, quotas)
+  table = Table.new(claimant_count, item_count, fitted, quotas)
+
+  var largest_change = fraction.reduced(Nat.zero(), Nat.from_u64(1))
+  for at, share in fitted {
+    change = fraction.distance(share.amount, ordered[at].amount)
+    if fraction.exceeds(change, largest_change) { largest_change = change }
+  }
+
+  if fraction.exceeds(largest_change, tolerance) { fail FitRefusal.over_tolerance(largest_change) }
+  Fit { table, shares: fitted, largest_change }
+}
+
+// The same, for a table that has a row for each claimant.
+pub fn Fit.from_rows(rows: [List<Fraction>], quotas: [Quota], tolerance: Fraction) -> Fit
+    fails Refusal | FitRefusal {
+  Fit.new(rows.size, width_of(rows), cells_of(rows), quotas, tolerance)
+}
+
+fn width_of(rows: [List<Fraction>]) -> Size fails Refusal {
+  width = rows.first()?.size else 0
+  if rows.find_where(row => row.size != width) is some(uneven) { fail :uneven_row(uneven) }
+  width
 }
 
 fn cells_of(rows: [List<Fraction>]) -> List<Share> {

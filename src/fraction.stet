@@ -79,6 +79,17 @@ pub fn reduced(numerator: Nat, denominator: Nat) -> Fraction {
   }
 }
 
+pub fn exceeds(a: Fraction, b: Fraction) -> Bool {
+  a.numerator.mul(b.denominator).compare(b.numerator.mul(a.denominator)) > 0
+}
+
+pub fn distance(a: Fraction, b: Fraction) -> Fraction {
+  (first, second) = (a.numerator.mul(b.denominator), b.numerator.mul(a.denominator))
+  reduced(first.to_integer().sub(second.to_integer()).magnitude, a.denominator.mul(b.denominator))
+}
+
+internal fn Fraction.is_whole(self) -> Bool { @denominator.to_u64() == 1 }
+
 // Returns the least denominator over which this fraction and `1 / other` can both be written.
 internal fn Fraction.common_denominator(self, other: Nat) -> Nat {
   other.mul(divide_exactly(@denominator, @denominator.gcd(other)))

@@ -1,5 +1,7 @@
 // Why a table can't be made into a lottery. A quota is named by its position in the list.
 
+import ./fraction { Fraction }
+
 pub type Refusal =
   | uneven_row(Int)  // This row's length differs from the first row's.
   | unknown_claimant(Int)
@@ -23,6 +25,21 @@ pub Refusal is Shown {
       :under_quota(quota) => "the shares add up to less than quota {quota} requires"
       :over_quota(quota) => "the shares add up to more than quota {quota} allows"
       :too_large => "some shares add up to more than {Int.max_value()}"
+    }
+  }
+}
+
+// Why shares that describe a table can't be fitted to its limits.
+pub type FitRefusal =
+  | no_fit(List<Int>)  // No fit keeps all these quotas, though one could without any one of them.
+  | over_tolerance(Fraction)  // The best fit changes a share by this much.
+
+pub FitRefusal is Shown {
+  fn text(self) -> Text {
+    match self {
+      :no_fit([quota]) => "no fit can keep quota {quota}"
+      :no_fit(quotas) => "no fit can keep quotas {quotas.map(at => "{at}").join(", ")} together"
+      :over_tolerance(change) => "the best fit needs a tolerance of {change}"
     }
   }
 }

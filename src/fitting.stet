@@ -1,0 +1,108 @@
+// Finds the most even shares that keep their quotas' limits.
+//
+// The changes to the shares flow around a network, which has a hub and a node for each quota. They
+// go from the hub down through the claimants' groups, across the shares, and up through the items'
+// groups back to the hub. So the link between a group and the one around it carries the change to
+// that group's total. A row or a column that has no quota needs no node, since its total is free.
+
+import big { Integer, Nat }
+import ./conflict
+import ./evening
+import ./flow { Bounds, Flow, Link }
+import ./fraction { reduced }
+import ./nesting { Nesting }
+import ./promises { Promises }
+import ./quota { Group, Quota, Side }
+import ./refusal { FitRefusal, Refusal }
+import ./share { Part, Share }
+import ./validation { Shape, nest_groups }
+
+type Groups = Nesting<(Side, Part)>
+
+// Returns a fitted share for each that was given. They have to be in order of claimant and then
+// item.
+pub fn best_fit(shape: Shape, shares: [Share], quotas: [Quota]) -> List<Share>
+    fails Refusal | FitRefusal {
+  shape.check_shares(shares)
+  shape.check_quotas(quotas)
+  groups = nest_groups(quotas)
+  promises = Promises.of(shares, quotas.map(quota => Quota { group: quota.group }))
+
+  // A link can't have bounds that are the wrong way round.
+  if quotas.find_where(quota => quota.at_most is some(most) and most < quota.at_least) is some(at) {
+    fail FitRefusal.no_fit([at])
+  }
+
+  links = quota_links(quotas, promises, groups) + share_links(shares, promises, groups)
+  var flow = Flow(quotas.size + 1, copy links)
+  fineness = evening.even_out(edit flow) else {
+    var fresh = Flow(quotas.size + 1, links)
+    fail FitRefusal.no_fit(conflict.narrow(edit fresh, promises.denominator).map(at => Int(at)))
+  }
+
+  changed(shares, flow.amounts[quotas.size..], promises.denominator.mul(fineness))
+}
+
+// There's a change for each share that isn't whole, in units of `1 / denominator`.
+fn changed(shares: [Share], changes: [Integer], denominator: Nat) -> List<Share> {
+  var fitted = copy shares, done = 0
+  for edit share in fitted {
+    if share.amount.is_whole() { continue }
+    units = share.amount.numerator_over(denominator).to_integer().add(changes[done])
+    share.amount = reduced(units.magnitude, denominator)
+    done += 1
+  }
+
+  fitted
+}
+
+fn quota_links(quotas: [Quota], promises: Promises, groups: Groups) -> List<Link> {
+  one = promises.denominator.to_integer()
+  List.filled_by(quotas.size, index => {
+    Quota { group, at_least, at_most } = quotas[index]
+    total = promises.groups[index].total.units(promises.denominator).to_integer()
+    bounds = Bounds {
+      least: one.mul_int(at_least).sub(total),
+      most: at_most.map(most => one.mul_int(most).sub(total)),
+    }
+
+    outer = groups.parents[index] else node_around(group, groups)
+    (from, to) = if group.side() is :claimants { (outer, index) } else { (index, outer) }
+    Link { from, to, bounds, is_capped: false }
+  })
+}
+
+// A whole share can't change, so it has no link.
+fn share_links(shares: [Share], promises: Promises, groups: Groups) -> List<Link> {
+  shares.filter_map(share => {
+    if share.amount.is_whole() { return none }
+    cell = Part.cell(share.claimant, share.item)
+    least = promises.parts[cell].remainder.to_integer().neg()
+    Link {
+      from: groups.holders.get((:claimants, cell)) else node_of_row(share.claimant, groups),
+      to: groups.holders.get((:items, cell)) else node_of_column(share.item, groups),
+      bounds: Bounds { most: least.add(promises.denominator.to_integer()), least },
+      is_capped: true,
+    }
+  })
+}
+
+// Returns the node around a group that's inside no other of its kind.
+fn node_around(group: Group, groups: Groups) -> Size {
+  match group {
+    :claimants(_) | :items(_) => hub(groups)
+    :items_for(claimant, _) => node_of_row(claimant, groups)
+    :claimants_for(item, _) => node_of_column(item, groups)
+  }
+}
+
+fn node_of_row(claimant: Int, groups: Groups) -> Size {
+  groups.holders.get((:claimants, :row(claimant))) else hub(groups)
+}
+
+fn node_of_column(item: Int, groups: Groups) -> Size {
+  groups.holders.get((:items, :column(item))) else hub(groups)
+}
+
+// A quota's node has its position, and the hub comes after them.
+fn hub(groups: Groups) -> Size { groups.parents.size }
