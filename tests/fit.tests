@@ -107,3 +107,64 @@ test "quotas that overlap are refused as they always are" {
 
   expect fit(["0.6"; 3], quotas, each("0", "1")) fails Refusal.overlapping_quotas(0, 1)
 }
+
+test "sparse shares come back in order, with one for each that was given" {
+  given = [
+    Share { claimant: 7, item: 0, amount: Fraction(7, 4) },
+    Share { claimant: 2, item: 1 << 40, amount: Fraction(0) },
+    Share { claimant: 2, item: 0, amount: Fraction(3, 4) },
+  ]
+
+  fitted = Fit(9, 1 << 50, given, [Quota { group: :items([0]), at_least: 3 }], Fraction(1))
+  expect fitted.shares.map(share => (share.claimant, share.item)) == [(2, 0), (2, 1 << 40), (7, 0)]
+  expect amounts(fitted) == cells(["1 0 2"])
+}
+
+expect fit([], [], "0").shares.is_empty()
+
+test "a total that has no limit may pass a whole number" {
+  quotas = [Quota { group: :items([0]), at_least: 1 }]
+  expect amounts(fit(["0.4 0.6", "0.4 0.6"], quotas, "1")) == cells(["0.5 0.6", "0.5 0.6"])
+}
+
+test "a quota that can't be kept even by itself is named alone" {
+  impossible = each(
+    Quota { group: :items([0]), at_least: 2, at_most: 1 },
+    Quota { group: :items([0]), at_least: 3 },
+    Quota { group: :items([0]), at_least: Int.max_value() },
+    Quota { group: :items([0]), at_least: Int.min_value(), at_most: Int.min_value() },
+    Quota { group: :items([1]), at_least: 1 },
+    Quota { group: :items([2]), at_most: 1 },
+    Quota { group: :claimants([]), at_least: 1 },
+    Quota { group: :items_for(0, []), at_most: -1 },
+  )
+
+  wide = Quota { group: :items([0]), at_least: Int.min_value(), at_most: Int.max_value() }
+  expect fit(["0.5 0 1", "0.5 0 1.5"], [wide, impossible], "1") fails FitRefusal.no_fit([1])
+}
+
+test "the ordinary reasons come before there being no fit" {
+  impossible = Quota { group: :items([0]), at_least: 9, at_most: 8 }
+  half = Share { claimant: 0, item: 0, amount: Fraction(1, 2) }
+  expect fit(["1 0", "1"], [impossible], "0") fails Refusal.uneven_row(1)
+  expect Fit(0, 1, [half], [impossible], Fraction(0)) fails Refusal.unknown_claimant(0)
+  expect Fit(1, 1, [half, half], [impossible], Fraction(0)) fails Refusal.repeated_share(0, 0)
+  expect fit(["1"], [impossible, Quota { group: :items([1]) }], "0") fails Refusal.unknown_item(1)
+
+  twice = Quota { group: :claimants([0, 0]) }
+  expect fit(["1"], [impossible, twice], "0") fails Refusal.repeated_member(1)
+
+  both = Quota { group: :items([0, 1]) }
+  lines = rows_of(["{Int.max_value()} 0", "0 0.5"])
+  expect Fit.from_rows(lines, [impossible, both], Fraction(0)) fails Refusal.too_large
+}
+
+test "a fit that raises a total past the largest Int is too large" {
+  row = rows_of(["{Int.max_value() - 1}.5 0.5"])
+  quotas = [Quota { group: :items([1]), at_least: 1 }]
+  expect Fit.from_rows(row, quotas, Fraction(each(0, 1))) fails Refusal.too_large
+}
+
+expect "{FitRefusal.no_fit([4])}" == "no fit can keep quota 4"
+expect "{FitRefusal.no_fit([0, 1, 3])}" == "no fit can keep quotas 0, 1, 3 together"
+expect "{FitRefusal.over_tolerance(Fraction(1, 30))}" == "the best fit needs a tolerance of 1/30"

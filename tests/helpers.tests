@@ -1,4 +1,4 @@
-import lottery { Assignment, Fraction, Table }
+import lottery { Assignment, Fraction, Group, Table }
 import random
 
 // Each row is written like "1/2 0 1/2".
@@ -16,4 +16,13 @@ pub fn rows_of(lines: [Str]) -> List<List<Fraction>> {
 pub fn draw_with_seed(table: Table, seed: Int) -> Assignment {
   var rng = random.new(seed)
   table.draw(() => rng.below(2) == 1)
+}
+
+pub fn reversed(group: Group) -> Group {
+  match group {
+    :claimants(rows) => :claimants(rows.reversed())
+    :items(columns) => :items(columns.reversed())
+    :items_for(row, columns) => :items_for(row, columns.reversed())
+    :claimants_for(column, rows) => :claimants_for(column, rows.reversed())
+  }
 }

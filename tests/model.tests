@@ -116,7 +116,7 @@ pub fn Example.allows(self, assignment: Assignment) -> Bool {
     })
 }
 
-fn covers(group: Group, row: Int, column: Int) -> Bool {
+pub fn covers(group: Group, row: Int, column: Int) -> Bool {
   match group {
     :claimants(rows) => rows.has(row)
     :items(columns) => columns.has(column)

@@ -1,5 +1,5 @@
 import lottery { Group, Quota, Table }
-import ./helpers { draw_with_seed, rows_of }
+import ./helpers { draw_with_seed, reversed, rows_of }
 import ./model { Example }
 
 // Makes a table of four claimants and four items, in which every share is a quarter.
@@ -102,15 +102,6 @@ test "neither a quota's limits nor the order of its members affect a draw" (seed
   quotas = example.quotas.map(quota => Quota { group: reversed(quota.group) })
   plain = Example { ..example, quotas }
   expect draw_with_seed(plain.table(), seed) == draw_with_seed(example.table(), seed)
-}
-
-fn reversed(group: Group) -> Group {
-  match group {
-    :claimants(rows) => :claimants(rows.reversed())
-    :items(columns) => :items(columns.reversed())
-    :items_for(row, columns) => :items_for(row, columns.reversed())
-    :claimants_for(column, rows) => :claimants_for(column, rows.reversed())
-  }
 }
 
 test "a group's total may reach the largest Int, but not pass it" (seed: Int) {
