@@ -24,11 +24,12 @@ pub fn even_out(edit flow: Flow) -> Nat? {
 
 // Lowers the cap until the flow jams. Returns none if it balances with a cap of 0.
 fn Search.lower_cap(edit self, edit flow: Flow) -> Jam? {
-  // The next round's cap is seldom far below the last, and a nearer start saves work.
-  for cap in [@cap.shr(1), Nat.zero()] {
-    @cap = cap
-    flow.keep_cap(cap)
-    if flow.balance(cap) is some(jam) { return jam }
+  // The next round's cap is seldom far below the last, and a near start saves most of the work. So
+  // it takes off a 256th, a 16th and a half before it tries 0.
+  for shift in [8, 4, 1, 0] {
+    @cap = @cap.checked_sub(@cap.shr(shift)) else panic("a part of the cap is no more than the cap")
+    flow.keep_cap(@cap)
+    if flow.balance(@cap) is some(jam) { return jam }
   }
 
   none

@@ -74,6 +74,7 @@ fn quota_links(quotas: [Quota], promises: Promises, groups: Groups) -> List<Link
 
 // A whole share can't change, so it has no link.
 fn share_links(shares: [Share], promises: Promises, groups: Groups) -> List<Link> {
+  one = promises.denominator.to_integer()
   shares.filter_map(share => {
     if share.amount.is_whole() { return none }
     cell = Part.cell(share.claimant, share.item)
@@ -81,7 +82,7 @@ fn share_links(shares: [Share], promises: Promises, groups: Groups) -> List<Link
     Link {
       from: groups.holders.get((:claimants, cell)) else node_of_row(share.claimant, groups),
       to: groups.holders.get((:items, cell)) else node_of_column(share.item, groups),
-      bounds: Bounds { most: least.add(promises.denominator.to_integer()), least },
+      bounds: Bounds { most: least.add(one), least },
       is_capped: true,
     }
   })

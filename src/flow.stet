@@ -64,7 +64,7 @@ pub fn Flow.keep_cap(edit self, cap: Nat) {
     for at in 0..@exits[node].size {
       edge = @exits[node][at].edge
       if @links[edge].is_capped and @amounts[edge].magnitude.compare(cap) > 0 {
-        end = Integer.from_sign_and_magnitude(@amounts[edge].negative, cap)
+        end = Integer.from_sign_and_magnitude(@amounts[edge].negative, copy cap)
         @raise(edge, end.sub(@amounts[edge]))
       }
     }
