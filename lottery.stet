@@ -2,10 +2,10 @@
 
 pub module
 
-import big { Nat }
 import ./src/assignment
 import ./src/audit
 import ./src/coin { bits_read }
+import ./src/fit_rules
 import ./src/fitting
 import ./src/fraction
 import ./src/network { Network }
@@ -119,16 +119,18 @@ pub fn Fit.new(
   quotas: [Quota],
   tolerance: Fraction,
 ) -> Fit fails Refusal | FitRefusal {
+  spec ordered_shares = shares.sorted_by(each => (each.claimant, each.item))
+  claim if succeeds { result.is_for(ordered_shares, quotas, tolerance) }
+
   ordered = shares.sorted_by(each => (each.claimant, each.item))
-  fitted = fitting.best_fit(validation.Shape { claimant_count, item_count }, ordered, quotas)
+  shape = validation.Shape { claimant_count, item_count }
+  shape.check_shares(ordered)
+  shape.check_quotas(quotas)
+  nesting = validation.nest_groups(quotas)
+  promises = Promises.of(ordered, quotas.map(quota => Quota { group: quota.group }))
+
+  (fitted, largest_change) = fitting.best_fit(ordered, quotas, promises, nesting)
   table = Table.new(claimant_count, item_count, fitted, quotas)
-
-  var largest_change = fraction.reduced(Nat.zero(), Nat.from_u64(1))
-  for at, share in fitted {
-    change = fraction.distance(share.amount, ordered[at].amount)
-    if fraction.exceeds(change, largest_change) { largest_change = change }
-  }
-
   if fraction.exceeds(largest_change, tolerance) { fail FitRefusal.over_tolerance(largest_change) }
   Fit { table, shares: fitted, largest_change }
 }
@@ -230,6 +232,15 @@ pub spec fn Table.allows(self, drawn: Assignment) -> Bool {
   rules.is_rounding(drawn.awards, @promises.shares, @promises.quotas, @promises.denominator.value())
     and rules.keeps_limits(drawn.awards, @promises.quotas)
     and rules.are_well_formed(drawn.awards)
+}
+
+// The table is an ordinary one of the fitted shares, which are a fit of these within the tolerance.
+pub spec fn Fit.is_for(self, given: [Share], quotas: [Quota], tolerance: Fraction) -> Bool {
+  rules.are_in_order(given)
+    and @table.promises.shares == @shares
+    and @table.promises.quotas == quotas
+    and fit_rules.is_fit_within(@largest_change, @shares, given, quotas)
+    and fit_rules.is_at_most(@largest_change, tolerance)
 }
 
 // What this part gets from the first edges, if they're rounded as `is_up` says.

@@ -8,25 +8,28 @@
 import big { Integer, Nat }
 import ./conflict
 import ./evening
+import ./fit_audit
+import ./fit_rules { is_fit_within }
 import ./flow { Bounds, Flow, Link }
-import ./fraction { reduced }
+import ./fraction { Fraction, reduced }
 import ./nesting { Nesting }
 import ./promises { Promises }
 import ./quota { Group, Quota, Side }
-import ./refusal { FitRefusal, Refusal }
+import ./refusal { FitRefusal }
 import ./share { Part, Share }
-import ./validation { Shape, nest_groups }
 
 type Groups = Nesting<(Side, Part)>
 
-// Returns a fitted share for each that was given. They have to be in order of claimant and then
-// item.
-pub fn best_fit(shape: Shape, shares: [Share], quotas: [Quota]) -> List<Share>
-    fails Refusal | FitRefusal {
-  shape.check_shares(shares)
-  shape.check_quotas(quotas)
-  groups = nest_groups(quotas)
-  promises = Promises.of(shares, quotas.map(quota => Quota { group: quota.group }))
+// Returns a fitted share for each that was given, and the largest change. The shares and quotas
+// must have been checked, and `promises` has their totals.
+pub fn best_fit(
+  shares: [Share],
+  quotas: [Quota],
+  promises: Promises,
+  groups: Groups,
+) -> (List<Share>, Fraction) fails FitRefusal {
+  claim if succeeds { is_fit_within(result.1, result.0, shares, quotas) }
+  claim if fails FitRefusal(refusal) { refusal is :no_fit(_) }
 
   // A link can't have bounds that are the wrong way round.
   if quotas.find_where(quota => quota.at_most is some(most) and most < quota.at_least) is some(at) {
@@ -40,7 +43,10 @@ pub fn best_fit(shape: Shape, shares: [Share], quotas: [Quota]) -> List<Share>
     fail FitRefusal.no_fit(conflict.narrow(edit fresh, promises.denominator).map(at => Int(at)))
   }
 
-  changed(shares, flow.amounts[quotas.size..], promises.denominator.mul(fineness))
+  one = promises.denominator.mul(fineness)
+  fitted = changed(shares, flow.amounts[quotas.size..], one)
+  if not fit_audit.is_valid(fitted, shares, quotas, one) { panic("the shares don't fit") }
+  (fitted, fit_audit.largest_change(fitted, shares, one))
 }
 
 // There's a change for each share that isn't whole, in units of `1 / denominator`.

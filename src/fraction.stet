@@ -1,6 +1,7 @@
 // Exact fractions of any size, for shares and chances.
 
 import big { Nat }
+import ./fit_rules { is_at_most }
 import ./rules { has_value, is_measured, units_in, written_terms }
 
 // A fraction that's 0 or more. It's kept in lowest terms, so `==` compares values.
@@ -80,12 +81,9 @@ pub fn reduced(numerator: Nat, denominator: Nat) -> Fraction {
 }
 
 pub fn exceeds(a: Fraction, b: Fraction) -> Bool {
-  a.numerator.mul(b.denominator).compare(b.numerator.mul(a.denominator)) > 0
-}
+  claim result == not is_at_most(a, b)
 
-pub fn distance(a: Fraction, b: Fraction) -> Fraction {
-  (first, second) = (a.numerator.mul(b.denominator), b.numerator.mul(a.denominator))
-  reduced(first.to_integer().sub(second.to_integer()).magnitude, a.denominator.mul(b.denominator))
+  a.numerator.mul(b.denominator).compare(b.numerator.mul(a.denominator)) > 0
 }
 
 internal fn Fraction.is_whole(self) -> Bool { @denominator.to_u64() == 1 }

@@ -67,7 +67,7 @@ fn common_denominator(shares: [Share]) -> Nat {
 }
 
 // Adds up each part's shares, in units of `1 / denominator`.
-fn tally(shares: [Share], denominator: Nat) -> Map<Part, Nat> {
+pub fn tally(shares: [Share], denominator: Nat) -> Map<Part, Nat> {
   claim every share in shares { is_measured(share.amount, denominator.value()) }
   claim every part: Part {
     units_at(result, part) == promised(shares, part, denominator.value())
@@ -126,7 +126,7 @@ fn part_totals(sums: Map<Part, Nat>, denominator: Nat) -> Map<Part, Total> fails
   totals
 }
 
-fn sum_over(parts: [Part], sums: Map<Part, Nat>) -> Nat {
+pub fn sum_over(parts: [Part], sums: Map<Part, Nat>) -> Nat {
   claim result.value() == parts.sum(part => units_at(sums, part))
 
   var sum = Nat.zero()

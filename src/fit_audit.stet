@@ -1,0 +1,105 @@
+// Checks a fit against the given shares and quotas, without the network that produced it.
+//
+// Amounts are counted in units of `1 / one`, which has to be a common denominator of all the
+// shares.
+
+import big { Integer, Nat }
+import ./fit_rules {
+  ceiling, change, floor, is_fit, is_largest_change, keeps, stays_near, units_of,
+}
+import ./fraction { Fraction, reduced }
+import ./promises { sum_over, tally }
+import ./quota { Quota }
+import ./reasons { is_common_denominator, promised_to }
+import ./rules { is_measured, units_in }
+import ./share { Share }
+
+// Whether every limit is kept, and each share is between the whole numbers around the given one.
+pub fn is_valid(fitted: [Share], given: [Share], quotas: [Quota], one: Nat) -> Bool {
+  claim if result { is_fit(fitted, given, quotas, one.value()) }
+
+  if one.is_zero() or fitted.size != given.size { return false }
+  for at, share in given {
+    invariant stays_near(fitted[..at], given[..at], one.value())
+
+    (low, high) = span(share.amount, one)
+    units = fitted[at].amount.numerator_over(one)
+    if fitted[at].claimant != share.claimant or fitted[at].item != share.item { return false }
+    if units.compare(low) < 0 or units.compare(high) > 0 { return false }
+  }
+
+  for at, total in totals_of(fitted, quotas, one) {
+    invariant every done in 0..at { keeps(quotas[done], fitted, one.value()) }
+
+    if compare(total, quotas[at].at_least, one) < 0 { return false }
+    if quotas[at].at_most is some(most) and compare(total, most, one) > 0 { return false }
+  }
+
+  true
+}
+
+pub fn largest_change(fitted: [Share], given: [Share], one: Nat) -> Fraction {
+  require fitted.size == given.size, not one.is_zero()
+  claim is_largest_change(result, fitted, given, one.value())
+
+  var largest = Nat.zero()
+  for at, rise in rises_of(fitted, given, one) {
+    invariant every done in 0..at { change(fitted, given, done, one.value()) <= largest.value() }
+    invariant largest.value() == 0
+      or any done in 0..at { change(fitted, given, done, one.value()) == largest.value() }
+
+    if rise.magnitude.compare(largest) > 0 { largest = rise.magnitude }
+  }
+
+  reduced(largest, one)
+}
+
+// Returns how far each share has risen, which is negative if it's fallen.
+fn rises_of(fitted: [Share], given: [Share], one: Nat) -> List<Integer> {
+  require fitted.size == given.size
+  claim every share in given { is_measured(share.amount, one.value()) }
+  claim result.size == given.size and every at, rise in result {
+    rise.value() == units_of(fitted, at, one.value()) - units_of(given, at, one.value())
+  }
+
+  var rises = List<Integer>()
+  for at, share in given {
+    before = share.amount.numerator_over(one).to_integer()
+    rises.push(fitted[at].amount.numerator_over(one).to_integer().sub(before))
+  }
+
+  rises
+}
+
+// Returns the whole numbers on either side of the amount, in units.
+fn span(amount: Fraction, one: Nat) -> (Nat, Nat) {
+  claim result.0.value() == floor(amount) * one.value()
+  claim result.1.value() == ceiling(amount) * one.value()
+
+  division = amount.numerator.div_rem(amount.denominator) else panic("a denominator isn't 0")
+  low = division.quotient.mul(one)
+  (low, if division.remainder.is_zero() { low } else { low.add(one) })
+}
+
+fn totals_of(shares: [Share], quotas: [Quota], one: Nat) -> List<Integer> {
+  claim result.size == quotas.size and every at, total in result {
+    total.value() == promised_to(quotas[at], shares, one.value())
+  }
+
+  sums = tally(shares, one)
+  var totals = List<Integer>()
+  for quota in quotas {
+    units = sum_over(quota.group.parts(), sums)
+    prove units.value() == promised_to(quota, shares, one.value())
+    totals.push(units.to_integer())
+  }
+
+  totals
+}
+
+fn compare(total: Integer, limit: Int, one: Nat) -> Int {
+  claim (result < 0) == (total.value() < limit * one.value())
+  claim (result > 0) == (total.value() > limit * one.value())
+
+  total.compare(one.to_integer().mul_int(limit))
+}
