@@ -5,7 +5,7 @@
 
 import big { Integer, Nat }
 import ./fit_rules {
-  ceiling, change, floor, is_fit, is_largest_change, keeps, stays_near, units_of,
+  ceiling, change, floor, has_no_fit, is_fit, is_largest_change, keeps, stays_near, units_of,
 }
 import ./fraction { Fraction, reduced }
 import ./promises { sum_over, tally }
@@ -13,6 +13,7 @@ import ./quota { Quota }
 import ./reasons { is_common_denominator, promised_to }
 import ./rules { is_measured, units_in }
 import ./share { Share }
+import ./weights { Pulls, a_gap_rules_out_fits, are_limited, highest_sum, lowest_sum }
 
 // Whether every limit is kept, and each share is between the whole numbers around the given one.
 pub fn is_valid(fitted: [Share], given: [Share], quotas: [Quota], one: Nat) -> Bool {
@@ -52,6 +53,35 @@ pub fn largest_change(fitted: [Share], given: [Share], one: Nat) -> Fraction {
   }
 
   reduced(largest, one)
+}
+
+// Whether the weights show that there's no fit. The limits put a top on the weighted sum of the
+// totals, and the whole numbers around the shares put a bottom on it, which has to be higher.
+pub fn rules_out_fits(weights: [Int], given: [Share], quotas: [Quota]) -> Bool {
+  require weights.size == quotas.size
+  claim if result { has_no_fit(given, quotas) }
+
+  var top = Integer.from_int(0), bottom = Integer.from_int(0)
+  for index, quota in quotas {
+    invariant are_limited(weights, quotas[..index])
+    invariant top.value() == highest_sum(weights, quotas[..index])
+
+    limit = if weights[index] > 0 { quota.at_most else return false } else { quota.at_least }
+    top = top.add(Integer.from_int(limit).mul_int(weights[index]))
+  }
+
+  pulls = Pulls(weights, quotas)
+  for at, share in given {
+    invariant bottom.value() == lowest_sum(weights, quotas, given[..at])
+
+    (low, high) = span(share.amount, Nat.from_u64(1))
+    pull = pulls.on(share)
+    bottom = bottom.add((if pull > 0 { low } else { high }).to_integer().mul_int(pull))
+  }
+
+  if top.compare(bottom) >= 0 { return false }
+  proof a_gap_rules_out_fits(weights, given, quotas)
+  true
 }
 
 // Returns how far each share has risen, which is negative if it's fallen.

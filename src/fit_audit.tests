@@ -23,3 +23,13 @@ test "a broken limit, a share that goes too far or a missing one is noticed" {
 }
 
 expect largest_change(tenths([7, 1, 5]), tenths([5, 4, 5]), ten()) == Fraction(3, 10)
+
+test "weights rule out every fit only if the limits really conflict" {
+  given = tenths([5, 5, 10])
+  first = Quota { group: :claimants([0]), at_least: 1 }
+  second = Quota { group: :claimants([1]), at_least: 1 }
+  tight = Quota { group: :items([0]), at_most: 2 }
+  expect rules_out_fits([-1, -1, 1], given, [first, second, tight])
+  expect not rules_out_fits(each([-1, 0, 1], [0, 0, 0], [1, 1, -1]), given, [first, second, tight])
+  expect not rules_out_fits([-1, -1, 1], given, [first, second, Quota { ..tight, at_most: 3 }])
+}

@@ -72,6 +72,17 @@ pub spec fn is_fit_within(
   }
 }
 
+pub spec fn has_no_fit(given: [Share], quotas: [Quota]) -> Bool {
+  every shares: List<Share> {
+    every one: Nat { not is_fit(shares, given, quotas, one.value()) }
+  }
+}
+
+// No fit keeps the quotas at these positions, even if it needn't keep the others.
+pub spec fn is_conflict(named: [Int], given: [Share], quotas: [Quota]) -> Bool {
+  (every at in named { 0 <= at < quotas.size }) and has_no_fit(given, named.map(at => quotas[at]))
+}
+
 pub spec fn is_at_most(a: Fraction, b: Fraction) -> Bool {
   a.numerator.value() * b.denominator.value() <= b.numerator.value() * a.denominator.value()
 }

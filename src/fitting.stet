@@ -9,7 +9,7 @@ import big { Integer, Nat }
 import ./conflict
 import ./evening
 import ./fit_audit
-import ./fit_rules { is_fit_within }
+import ./fit_rules { is_conflict, is_fit_within }
 import ./flow { Bounds, Flow, Link }
 import ./fraction { Fraction, reduced }
 import ./nesting { Nesting }
@@ -29,7 +29,9 @@ pub fn best_fit(
   groups: Groups,
 ) -> (List<Share>, Fraction) fails FitRefusal {
   claim if succeeds { is_fit_within(result.1, result.0, shares, quotas) }
-  claim if fails FitRefusal(refusal) { refusal is :no_fit(_) }
+  claim if fails FitRefusal(refusal) {
+    refusal is :no_fit(named) and is_conflict(named, shares, quotas)
+  }
 
   // A link can't have bounds that are the wrong way round.
   if quotas.find_where(quota => quota.at_most is some(most) and most < quota.at_least) is some(at) {
@@ -38,15 +40,28 @@ pub fn best_fit(
 
   links = quota_links(quotas, promises, groups) + share_links(shares, promises, groups)
   var flow = Flow(quotas.size + 1, copy links)
-  fineness = evening.even_out(edit flow) else {
-    var fresh = Flow(quotas.size + 1, links)
-    fail FitRefusal.no_fit(conflict.narrow(edit fresh, promises.denominator).map(at => Int(at)))
-  }
+  fineness = evening.even_out(edit flow)
+    else fail FitRefusal.no_fit(conflict_in(links, shares, quotas, promises.denominator))
 
   one = promises.denominator.mul(fineness)
   fitted = changed(shares, flow.amounts[quotas.size..], one)
   if not fit_audit.is_valid(fitted, shares, quotas, one) { panic("the shares don't fit") }
   (fitted, fit_audit.largest_change(fitted, shares, one))
+}
+
+// Names some quotas that no fit can keep together. No share changes by more than `one`.
+fn conflict_in(take links: List<Link>, shares: [Share], quotas: [Quota], one: Nat) -> List<Int> {
+  claim is_conflict(result, shares, quotas)
+
+  var flow = Flow(quotas.size + 1, links)
+  named = conflict.narrow(edit flow, one).map(at => Int(at))
+  is_inside = flow.balance(one)?.is_inside else panic("the quotas that are named still conflict")
+  weights = named.map(at => Int(is_inside[flow.links[at].from]) - Int(is_inside[flow.links[at].to]))
+  if not fit_audit.rules_out_fits(weights, shares, named.map(at => quotas[at])) {
+    panic("there may be a fit after all")
+  }
+
+  named
 }
 
 // There's a change for each share that isn't whole, in units of `1 / denominator`.
