@@ -234,12 +234,12 @@ pub spec fn Table.allows(self, drawn: Assignment) -> Bool {
     and rules.are_well_formed(drawn.awards)
 }
 
-// The table is an ordinary one of the fitted shares, which are a fit of these within the tolerance.
+// The table is an ordinary one of the fitted shares, the best fit of these, within the tolerance.
 pub spec fn Fit.is_for(self, given: [Share], quotas: [Quota], tolerance: Fraction) -> Bool {
   rules.are_in_order(given)
     and @table.promises.shares == @shares
     and @table.promises.quotas == quotas
-    and fit_rules.is_fit_within(@largest_change, @shares, given, quotas)
+    and fit_rules.is_best_fit(@largest_change, @shares, given, quotas)
     and fit_rules.is_at_most(@largest_change, tolerance)
 }
 

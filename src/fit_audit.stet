@@ -85,7 +85,7 @@ pub fn rules_out_fits(weights: [Int], given: [Share], quotas: [Quota]) -> Bool {
 }
 
 // Returns how far each share has risen, which is negative if it's fallen.
-fn rises_of(fitted: [Share], given: [Share], one: Nat) -> List<Integer> {
+pub fn rises_of(fitted: [Share], given: [Share], one: Nat) -> List<Integer> {
   require fitted.size == given.size
   claim every share in given { is_measured(share.amount, one.value()) }
   claim result.size == given.size and every at, rise in result {
@@ -102,7 +102,7 @@ fn rises_of(fitted: [Share], given: [Share], one: Nat) -> List<Integer> {
 }
 
 // Returns the whole numbers on either side of the amount, in units.
-fn span(amount: Fraction, one: Nat) -> (Nat, Nat) {
+pub fn span(amount: Fraction, one: Nat) -> (Nat, Nat) {
   claim result.0.value() == floor(amount) * one.value()
   claim result.1.value() == ceiling(amount) * one.value()
 
@@ -111,7 +111,7 @@ fn span(amount: Fraction, one: Nat) -> (Nat, Nat) {
   (low, if division.remainder.is_zero() { low } else { low.add(one) })
 }
 
-fn totals_of(shares: [Share], quotas: [Quota], one: Nat) -> List<Integer> {
+pub fn totals_of(shares: [Share], quotas: [Quota], one: Nat) -> List<Integer> {
   claim result.size == quotas.size and every at, total in result {
     total.value() == promised_to(quotas[at], shares, one.value())
   }
@@ -127,7 +127,7 @@ fn totals_of(shares: [Share], quotas: [Quota], one: Nat) -> List<Integer> {
   totals
 }
 
-fn compare(total: Integer, limit: Int, one: Nat) -> Int {
+pub fn compare(total: Integer, limit: Int, one: Nat) -> Int {
   claim (result < 0) == (total.value() < limit * one.value())
   claim (result > 0) == (total.value() > limit * one.value())
 

@@ -42,9 +42,12 @@ pub spec fn units_of(shares: [Share], at: Int, one: Int) -> Int {
   if 0 <= at < shares.size { units_in(shares[at].amount, one) } else { 0 }
 }
 
+pub spec fn rise(fitted: [Share], given: [Share], at: Int, one: Int) -> Int {
+  units_of(fitted, at, one) - units_of(given, at, one)
+}
+
 pub spec fn change(fitted: [Share], given: [Share], at: Int, one: Int) -> Int {
-  rise = units_of(fitted, at, one) - units_of(given, at, one)
-  max(rise, -rise)
+  max(rise(fitted, given, at, one), -rise(fitted, given, at, one))
 }
 
 pub spec fn is_largest_change(
@@ -60,13 +63,57 @@ pub spec fn is_largest_change(
     and (units == 0 or any at in 0..given.size { change(fitted, given, at, one) == units })
 }
 
-pub spec fn is_fit_within(
+// Any fit that differs from this one in some share makes a change larger that was already at least
+// as large as that share's. Take the share with the largest change among those that differ, and it
+// follows that the other fit is less even.
+pub spec fn is_most_even(fitted: [Share], given: [Share], quotas: [Quota]) -> Bool {
+  every at in 0..given.size { is_settled(at, fitted, given, quotas) }
+}
+
+pub spec fn is_settled(at: Int, fitted: [Share], given: [Share], quotas: [Quota]) -> Bool {
+  every rival: List<Share> {
+    every one: Nat {
+      if is_rival(rival, fitted, given, quotas, one.value()) {
+        units_of(rival, at, one.value()) == units_of(fitted, at, one.value())
+          or enlarges_a_change(rival, fitted, given, at, one.value())
+      }
+    }
+  }
+}
+
+pub spec fn is_rival(
+  rival: [Share],
+  fitted: [Share],
+  given: [Share],
+  quotas: [Quota],
+  one: Int,
+) -> Bool {
+  is_fit(rival, given, quotas, one)
+    and is_common_denominator(one, fitted)
+    and is_common_denominator(one, given)
+}
+
+// The rival makes a change larger that's at least as large as the one at this position.
+pub spec fn enlarges_a_change(
+  rival: [Share],
+  fitted: [Share],
+  given: [Share],
+  at: Int,
+  one: Int,
+) -> Bool {
+  any other in 0..given.size {
+    change(fitted, given, at, one) <= change(fitted, given, other, one)
+      and change(fitted, given, other, one) < change(rival, given, other, one)
+  }
+}
+
+pub spec fn is_best_fit(
   largest: Fraction,
   fitted: [Share],
   given: [Share],
   quotas: [Quota],
 ) -> Bool {
-  any one: Nat {
+  is_most_even(fitted, given, quotas) and any one: Nat {
     is_fit(fitted, given, quotas, one.value())
       and is_largest_change(largest, fitted, given, one.value())
   }

@@ -8,8 +8,9 @@
 import big { Integer, Nat }
 import ./conflict
 import ./evening
+import ./evenness
 import ./fit_audit
-import ./fit_rules { is_conflict, is_fit_within }
+import ./fit_rules { is_best_fit, is_conflict }
 import ./flow { Bounds, Flow, Link }
 import ./fraction { Fraction, reduced }
 import ./nesting { Nesting }
@@ -28,7 +29,7 @@ pub fn best_fit(
   promises: Promises,
   groups: Groups,
 ) -> (List<Share>, Fraction) fails FitRefusal {
-  claim if succeeds { is_fit_within(result.1, result.0, shares, quotas) }
+  claim if succeeds { is_best_fit(result.1, result.0, shares, quotas) }
   claim if fails FitRefusal(refusal) {
     refusal is :no_fit(named) and is_conflict(named, shares, quotas)
   }
@@ -46,7 +47,18 @@ pub fn best_fit(
   one = promises.denominator.mul(fineness)
   fitted = changed(shares, flow.amounts[quotas.size..], one)
   if not fit_audit.is_valid(fitted, shares, quotas, one) { panic("the shares don't fit") }
+  if not evenness.is_shown(fitted, shares, quotas, one, cap => weights_at(flow, quotas.size, cap)) {
+    panic("there may be a more even fit")
+  }
+
   (fitted, fit_audit.largest_change(fitted, shares, one))
+}
+
+// Weighs each quota by how far its link climbs. One that climbs is full, and one that falls is at
+// its least, since there's never room to pass an amount to a higher rank.
+fn weights_at(flow: Flow, quota_count: Size, cap: Nat) -> List<Int> {
+  ranks = flow.ranks(cap)
+  flow.links[..quota_count].map(link => Int(ranks[link.to]) - Int(ranks[link.from]))
 }
 
 // Names some quotas that no fit can keep together. No share changes by more than `one`.

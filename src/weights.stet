@@ -156,7 +156,7 @@ proof fn spans_bound_the_sum(
   }
 }
 
-proof fn sums_agree(weights: [Int], quotas: [Quota], shares: [Share], one: Int) {
+pub proof fn sums_agree(weights: [Int], quotas: [Quota], shares: [Share], one: Int) {
   decreases shares.size
   claim weighted_totals(weights, quotas, shares, one) == pulled_shares(weights, quotas, shares, one)
 
