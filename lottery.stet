@@ -59,7 +59,7 @@ pub fn Table.new(
 
   claim if fails Refusal(refusal) { reasons.applies(refusal, given, shares, quotas) }
 
-  ordered = shares.sorted_by(each => (each.claimant, each.item))
+  ordered = share.in_order(shares)
   shape = validation.Shape { claimant_count, item_count }
   shape.check_shares(ordered)
   shape.check_quotas(quotas)
@@ -119,18 +119,24 @@ pub fn Fit.new(
   quotas: [Quota],
   tolerance: Fraction,
 ) -> Fit fails Refusal | FitRefusal {
-  spec ordered_shares = shares.sorted_by(each => (each.claimant, each.item))
-  claim if succeeds { result.is_for(ordered_shares, quotas, tolerance) }
+  spec sizes = validation.Shape { claimant_count, item_count }
+  spec given = share.in_order(shares)
+  claim if succeeds { result.is_for(given, quotas, tolerance) }
 
-  ordered = shares.sorted_by(each => (each.claimant, each.item))
+  // The reason that's given is true, and the ordinary reasons come first.
+  claim if fails FitRefusal(refusal) { fit_rules.misfit_applies(refusal, given, quotas, tolerance) }
+  claim if fails Refusal(refusal) { fit_rules.flaw_applies(refusal, sizes, given, quotas) }
+  claim fails Refusal(_) or fit_rules.is_flawless(sizes, given, quotas)
+
+  ordered = share.in_order(shares)
   shape = validation.Shape { claimant_count, item_count }
-  shape.check_shares(ordered)
-  shape.check_quotas(quotas)
-  nesting = validation.nest_groups(quotas)
-  promises = Promises.of(ordered, quotas.map(quota => Quota { group: quota.group }))
-
+  (promises, nesting) = fitting.check(shape, ordered, quotas)
   (fitted, largest_change) = fitting.best_fit(ordered, quotas, promises, nesting)
-  table = Table.new(claimant_count, item_count, fitted, quotas)
+  table = Table.new(claimant_count, item_count, fitted, quotas) catch refusal {
+    if refusal is not :too_large { panic("a fit keeps its limits") }
+    fail refusal
+  }
+
   if fraction.exceeds(largest_change, tolerance) { fail FitRefusal.over_tolerance(largest_change) }
   Fit { table, shares: fitted, largest_change }
 }
@@ -138,6 +144,22 @@ pub fn Fit.new(
 // The same, for a table that has a row for each claimant.
 pub fn Fit.from_rows(rows: [List<Fraction>], quotas: [Quota], tolerance: Fraction) -> Fit
     fails Refusal | FitRefusal {
+  spec shape = validation.Shape { claimant_count: rows.size, item_count: rows.first()?.size else 0 }
+  claim fails Refusal.uneven_row(_) == any row in rows { row.size != shape.item_count }
+  claim if fails Refusal.uneven_row(at) {
+    0 <= at < rows.size and rows[at].size != shape.item_count
+  }
+
+  claim fails Refusal.uneven_row(_) or any given: List<Share> {
+    rules.lists_cells(given, rows)
+      and (if succeeds { result.is_for(given, quotas, tolerance) })
+      and (if fails FitRefusal(refusal) {
+        fit_rules.misfit_applies(refusal, given, quotas, tolerance)
+      })
+      and (if fails Refusal(refusal) { fit_rules.flaw_applies(refusal, shape, given, quotas) })
+      and (fails Refusal(_) or fit_rules.is_flawless(shape, given, quotas))
+  }
+
   Fit.new(rows.size, width_of(rows), cells_of(rows), quotas, tolerance)
 }
 

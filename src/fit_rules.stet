@@ -6,9 +6,13 @@
 import big { Nat }
 import ./fraction { Fraction }
 import ./quota { Quota }
-import ./reasons { is_common_denominator, promised_to }
-import ./rules { is_measured, units_in }
+import ./reasons {
+  applies, is_breach, is_breached, is_common_denominator, is_quota_flaw, is_share_flaw, promised_to,
+}
+import ./refusal { FitRefusal, Refusal }
+import ./rules { are_nested, is_measured, units_in }
 import ./share { Share }
+import ./validation { Shape }
 
 pub spec fn is_fit(fitted: [Share], given: [Share], quotas: [Quota], one: Int) -> Bool {
   stays_near(fitted, given, one) and every quota in quotas { keeps(quota, fitted, one) }
@@ -128,6 +132,46 @@ pub spec fn has_no_fit(given: [Share], quotas: [Quota]) -> Bool {
 // No fit keeps the quotas at these positions, even if it needn't keep the others.
 pub spec fn is_conflict(named: [Int], given: [Share], quotas: [Quota]) -> Bool {
   (every at in named { 0 <= at < quotas.size }) and has_no_fit(given, named.map(at => quotas[at]))
+}
+
+// What this refusal says is true of the shares.
+pub spec fn misfit_applies(
+  refusal: FitRefusal,
+  given: [Share],
+  quotas: [Quota],
+  tolerance: Fraction,
+) -> Bool {
+  match refusal {
+    :no_fit(named) => is_conflict(named, given, quotas)
+    :over_tolerance(needed) => not is_at_most(needed, tolerance)
+      and any fitted: List<Share> { is_best_fit(needed, fitted, given, quotas) }
+  }
+}
+
+// The refusal is true of the given shares, or else it's that the best fit is too large.
+pub spec fn flaw_applies(refusal: Refusal, shape: Shape, given: [Share], quotas: [Quota]) -> Bool {
+  is_flaw(refusal, shape, given, quotas)
+    or (refusal is :too_large and any fitted: List<Share> {
+      is_breached(refusal, fitted, quotas)
+        and any largest: Fraction { is_best_fit(largest, fitted, given, quotas) }
+    })
+}
+
+// It's a reason to refuse an ordinary table, and isn't that the shares break a limit.
+pub spec fn is_flaw(refusal: Refusal, shape: Shape, given: [Share], quotas: [Quota]) -> Bool {
+  refusal is not :under_quota(_) | :over_quota(_) and applies(refusal, shape, given, quotas)
+}
+
+// There's no such reason.
+pub spec fn is_flawless(shape: Shape, given: [Share], quotas: [Quota]) -> Bool {
+  are_nested(quotas)
+    and (every refusal: Refusal {
+      not is_share_flaw(refusal, shape, given) and not is_quota_flaw(refusal, shape, quotas)
+    })
+    and any one: Nat {
+      is_common_denominator(one.value(), given)
+        and not is_breach(:too_large, given, quotas, one.value())
+    }
 }
 
 pub spec fn is_at_most(a: Fraction, b: Fraction) -> Bool {

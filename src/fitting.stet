@@ -10,19 +10,41 @@ import ./conflict
 import ./evening
 import ./evenness
 import ./fit_audit
-import ./fit_rules { is_best_fit, is_conflict }
+import ./fit_rules { is_best_fit, is_conflict, is_flaw, is_flawless }
 import ./flow { Bounds, Flow, Link }
 import ./fraction { Fraction, reduced }
 import ./nesting { Nesting }
 import ./promises { Promises }
 import ./quota { Group, Quota, Side }
-import ./refusal { FitRefusal }
-import ./share { Part, Share }
+import ./refusal { FitRefusal, Refusal }
+import ./rules { are_in_order }
+import ./share { Part, Share, is_sorted }
+import ./validation { Shape, nest_groups }
 
-type Groups = Nesting<(Side, Part)>
+pub type Groups = Nesting<(Side, Part)>
 
-// Returns a fitted share for each that was given, and the largest change. The shares and quotas
-// must have been checked, and `promises` has their totals.
+// Refuses whatever an ordinary table would, except for a broken limit. The shares have to be
+// sorted.
+pub fn check(shape: Shape, shares: [Share], quotas: [Quota]) -> (Promises, Groups) fails Refusal {
+  claim if succeeds and is_sorted(shares) {
+    are_in_order(shares) and is_flawless(shape, shares, quotas)
+  }
+
+  claim if fails Refusal(refusal) { is_flaw(refusal, shape, shares, quotas) }
+
+  shape.check_shares(shares)
+  shape.check_quotas(quotas)
+  groups = nest_groups(quotas)
+  promises = Promises.of(shares, quotas.map(quota => Quota { group: quota.group })) catch refusal {
+    if refusal is not :too_large { panic("a quota that has no limits can't be broken") }
+    fail refusal
+  }
+
+  (promises, groups)
+}
+
+// Returns a fitted share for each that was given, and the largest change. The last two arguments
+// come from `check`.
 pub fn best_fit(
   shares: [Share],
   quotas: [Quota],
