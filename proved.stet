@@ -1,8 +1,13 @@
 // Laws about several calls. This file is only here for its proofs, and users can't import it.
 
-import ./lottery { Assignment, Table }
+import big { Nat }
+import ./lottery { Assignment, Fit, Fraction, Quota, Share, Table }
 import ./src/coin { bits_read }
+import ./src/fit_laws { awards_stay_near, highest, lowest, most_even_fits_agree }
+import ./src/fit_rules { is_fit, is_most_even, units_of }
 import ./src/network { Arc, Slack }
+import ./src/reasons { is_common_denominator }
+import ./src/rules { awarded }
 import ./src/shift { Shift }
 
 // The next two laws say that each cell's mean in a draw is exactly its share. `mean_given` gives
@@ -84,4 +89,42 @@ pub fn shift_keeps_the_mean(slacks: [Slack], cycle: [Arc], edge: Size) -> ProofO
       and on_heads[edge].span() == slacks[edge].span()
       and on_tails[edge].span() == slacks[edge].span()
   )
+}
+
+// Whatever a fitted table draws or lists, each cell gets the share that was first given for it,
+// rounded up or down. So nobody gets an item that they had no share of, or loses a unit that they
+// were certain of.
+pub proof fn a_fit_does_no_harm(
+  fit: Fit,
+  given: [Share],
+  quotas: [Quota],
+  tolerance: Fraction,
+  drawn: Assignment,
+  claimant: Int,
+  item: Int,
+) {
+  require fit.is_for(given, quotas, tolerance), fit.table.allows(drawn)
+  claim lowest(given, claimant, item)
+    <= awarded(drawn.awards, :cell(claimant, item))
+    <= highest(given, claimant, item)
+
+  awards_stay_near(drawn.awards, claimant, item, fit.shares, given, fit.table.denominator())
+}
+
+// Only one fit is the most even, so any version that keeps its claims gives the same amounts.
+pub proof fn the_best_fit_is_unique(
+  a: List<Share>,
+  b: List<Share>,
+  given: [Share],
+  quotas: [Quota],
+  one: Nat,
+) {
+  require is_common_denominator(one.value(), given)
+  require is_fit(a, given, quotas, one.value()), is_most_even(a, given, quotas)
+  require is_fit(b, given, quotas, one.value()), is_most_even(b, given, quotas)
+  claim every at in 0..given.size {
+    units_of(a, at, one.value()) == units_of(b, at, one.value())
+  } by {
+    most_even_fits_agree(at, a, b, given, quotas, one)
+  }
 }

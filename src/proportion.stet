@@ -60,7 +60,7 @@ pub proof fn units_are_in_proportion(at: Int, shares: [Share], one: Int, other: 
   if 0 <= at < shares.size { amount_is_in_proportion(shares[at].amount, one, other) }
 }
 
-proof fn amount_is_in_proportion(amount: Fraction, one: Int, other: Int) {
+pub proof fn amount_is_in_proportion(amount: Fraction, one: Int, other: Int) {
   require is_measured(amount, one), is_measured(amount, other)
   claim units_in(amount, other) * one == units_in(amount, one) * other
 }
