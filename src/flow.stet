@@ -112,17 +112,20 @@ fn Flow.raise(edit self, edge: Size, change: Integer) {
 // Moves each surplus to the nodes that are short. Returns none if that balances every node. No
 // capped link may be past the cap to begin with.
 //
-// It's the push-relabel method, with every node's distance found afresh for each pass.
+// It's Dinic's method. The graph package has that too, but only for amounts of 32 bits.
 pub fn Flow.balance(edit self, cap: Nat) -> Jam? {
   loop {
-    (order, distances) = @distances_to_shortages(cap)
+    (order, found) = @distances_to_shortages(cap)
     if order.is_empty() { return none }
     if not order.any(node => @surpluses[node].sign() > 0) { return @jam(cap) }
-    for node in reverse order { @pass_on(node, distances, cap) }
+
+    var distances = found, tried = List<Size>.filled(@exits.size, 0)
+    for node in order { @pass_on(node, edit distances, edit tried, cap) }
   }
 }
 
-// Also lists the nodes that can reach a shortage, with the nearest first.
+// Also lists the nodes that can reach a shortage, with the nearest first, as far as the last
+// surplus.
 fn Flow.distances_to_shortages(self, cap: Nat) -> (List<Size>, List<Size?>) {
   var order = List<Size>(), distances = List<Size?>.filled(@exits.size, none), done = 0
   for node, surplus in @surpluses {
@@ -131,13 +134,15 @@ fn Flow.distances_to_shortages(self, cap: Nat) -> (List<Size>, List<Size?>) {
     distances[node] = 0
   }
 
-  while done < order.size {
+  var unreached = @surpluses.count(surplus => surplus.sign() > 0)
+  while done < order.size and unreached > 0 {
     node = order[done]
     distance = distances[node] else panic("a listed node has a distance")
     for arc in @exits[node] {
       if distances[arc.to] is none and @has_room(arc.edge, not arc.raises, cap) {
         order.push(arc.to)
         distances[arc.to] = distance + 1
+        if @surpluses[arc.to].sign() > 0 { unreached -= 1 }
       }
     }
 
@@ -147,22 +152,44 @@ fn Flow.distances_to_shortages(self, cap: Nat) -> (List<Size>, List<Size?>) {
   (order, distances)
 }
 
-// Passes as much of this node's surplus as will go to the nodes that are one step nearer.
-fn Flow.pass_on(edit self, node: Size, distances: [Size?], cap: Nat) {
-  for at in 0..@exits[node].size {
-    if @surpluses[node].sign() <= 0 { return }
-    Arc { edge, to, raises } = @exits[node][at]
-    is_nearer = distances[to] is some(distance) and distances[node] == distance + 1
-    if not is_nearer or not @has_room(edge, raises, cap) { continue }
-
-    var change = if raises { copy @surpluses[node] } else { @surpluses[node].neg() }
-    if @end(edge, raises, cap) is some(end) {
-      room = end.sub(@amounts[edge])
-      if room.magnitude.compare(change.magnitude) < 0 { change = room }
+// Passes this node's surplus to shortages, along paths that get one step nearer with each arc.
+// `tried` counts the exits of each node that are known to be of no use.
+fn Flow.pass_on(edit self, start: Size, edit distances: [Size?], edit tried: [Size], cap: Nat) {
+  var path = List<Arc>()
+  while @surpluses[start].sign() > 0 {
+    node = path.last()?.to else start
+    if @surpluses[node].negative {
+      @send(start, node, path, cap)
+      path.clear()
+    } else if @exits[node].get(tried[node]) is some(arc) {
+      is_nearer = distances[arc.to] is some(distance) and distances[node] == distance + 1
+      if is_nearer and @has_room(arc.edge, arc.raises, cap) {
+        path.push(arc)
+      } else {
+        tried[node] += 1
+      }
+    } else {
+      distances[node] = none
+      if path.pop() is none { return }
     }
-
-    @raise(edge, change)
   }
+}
+
+// Sends as much as the surplus, the shortage and the path between them allow.
+fn Flow.send(edit self, from: Size, to: Size, path: [Arc], cap: Nat) {
+  var most = @surpluses[to].abs()
+  if @surpluses[from].compare(most) < 0 { most = @surpluses[from] }
+  for Arc { edge, raises, .. } in path {
+    room = (@end(edge, raises, cap) else continue).sub(@amounts[edge])
+    if room.magnitude.compare(most.magnitude) < 0 { most = room.abs() }
+  }
+
+  for Arc { edge, raises, .. } in path {
+    @amounts[edge] = if raises { @amounts[edge].add(most) } else { @amounts[edge].sub(most) }
+  }
+
+  @surpluses[from] = @surpluses[from].sub(most)
+  @surpluses[to] = @surpluses[to].add(most)
 }
 
 // Returns how high or low the link's amount may go.
