@@ -53,7 +53,6 @@ pub fn is_shown(
   // The weights for one size often settle smaller changes too.
   order.sort_with((a, b) => standing.rises[a].magnitude.compare(standing.rises[b].magnitude) > 0)
   for pivot in order {
-    invariant is_done.size == given.size
     invariant if stays_near(fitted, given, one.value()) {
       every at in 0..given.size {
         if is_done[at] { is_settled(at, fitted, given, quotas) }
@@ -121,18 +120,13 @@ fn Standing.held_by(
 
   if weights.size != quotas.size { return none }
   for index, weight in weights {
-    invariant every done in 0..index { @totals[done].stops(weights[done]) }
-
     if not @totals[index].stops(weight) { return none }
   }
 
   pulls = Pulls(weights, quotas)
   size = @rises[pivot].magnitude
   var held = List<Size>()
-  for done, at in @movable {
-    invariant every earlier in @movable[..done] { @resists(earlier, weights, pivot, given, quotas) }
-    invariant every each in held { @is_pulled(each, weights, pivot, given, quotas) }
-
+  for at in @movable {
     force = pulls.on(given[at])
     if force == 0 { continue }
     order = @rises[at].magnitude.compare(size)

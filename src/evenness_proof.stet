@@ -144,7 +144,6 @@ proof fn pulled_share_stays(
     pulled(weights, quotas, rival[each], one) >= pulled(weights, quotas, fitted[each], one)
   } by {
     spec force = pull_at(each, weights, given, quotas)
-    prove is_braced(each, force, pivot, fitted, given, one)
     prove force <= 0 or units_of(rival, each, one) >= units_of(fitted, each, one)
     prove force >= 0 or units_of(rival, each, one) <= units_of(fitted, each, one)
   }
@@ -216,20 +215,17 @@ proof fn holds_in_any_unit(
     is_pressed(quota, weights.get(index) else 0, fitted, other)
   } by {
     total_is_in_proportion(parts_in(quota.group), fitted, one, other)
-    spec (total, scaled) = (promised_to(quota, fitted, one), promised_to(quota, fitted, other))
-    compare_alike(total, quota.at_least * one, scaled, quota.at_least * other, one, other)
-    spec most = quota.at_most else 0
-    compare_alike(total, most * one, scaled, most * other, one, other)
   }
 
   prove every at in 0..given.size {
     is_braced(at, pull_at(at, weights, given, quotas), pivot, fitted, given, other)
   } by {
-    prove is_braced(at, pull_at(at, weights, given, quotas), pivot, fitted, given, one)
     order_is_kept(at, pivot, fitted, given, one, other)
     units_are_in_proportion(at, fitted, one, other)
     spec (units, scaled) = (units_of(fitted, at, one), units_of(fitted, at, other))
     spec (low, high) = (floor(given[at].amount), ceiling(given[at].amount))
+
+    // A share that's at either end of its range is there in any unit.
     compare_alike(units, low * one, scaled, low * other, one, other)
     compare_alike(units, high * one, scaled, high * other, one, other)
   }

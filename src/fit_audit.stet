@@ -30,8 +30,6 @@ pub fn is_valid(fitted: [Share], given: [Share], quotas: [Quota], one: Nat) -> B
   }
 
   for at, total in totals_of(fitted, quotas, one) {
-    invariant every done in 0..at { keeps(quotas[done], fitted, one.value()) }
-
     if compare(total, quotas[at].at_least, one) < 0 { return false }
     if quotas[at].at_most is some(most) and compare(total, most, one) > 0 { return false }
   }

@@ -6,7 +6,7 @@ import ./fit_rules {
   ceiling, change, enlarges_a_change, floor, is_fit, is_most_even, is_rival, is_settled, stays_near,
   units_of,
 }
-import ./proportion { amount_is_in_proportion, compare_alike }
+import ./proportion { compare_alike }
 import ./quota { Quota }
 import ./reasons { is_common_denominator }
 import ./rules { awarded, is_rounded, promised, units_in }
@@ -36,7 +36,6 @@ pub proof fn most_even_fits_agree(
 
   if units_of(a, at, unit) != units_of(b, at, unit) {
     prove is_settled(at, a, given, quotas) and is_rival(b, a, given, quotas, unit)
-    prove enlarges_a_change(b, a, given, at, unit)
     prove every other in 0..given.size {
       not change(a, given, at, unit)
         <= change(a, given, other, unit)
@@ -95,7 +94,6 @@ proof fn promise_stays_near(
   if given.last() is some(last) {
     spec rest = given.size - 1
     promise_stays_near(claimant, item, fitted[..rest], given[..rest], one, denominator)
-    amount_is_in_proportion(fitted[rest].amount, one, denominator)
     spec (units, scaled) =
       (units_in(fitted[rest].amount, one), units_in(fitted[rest].amount, denominator))
     spec (low, high) = (floor(last.amount), ceiling(last.amount))

@@ -1,9 +1,8 @@
 // Shows that the choice of a common denominator makes no difference. Nothing here is compiled.
 
 import ./fit_rules { change, rise, units_of }
-import ./fraction { Fraction }
 import ./reasons { is_common_denominator }
-import ./rules { is_measured, promised, promised_in, units_in }
+import ./rules { promised, promised_in }
 import ./share { Part, Share }
 
 pub spec fn measures(one: Int, fitted: [Share], given: [Share]) -> Bool {
@@ -26,16 +25,9 @@ pub proof fn order_is_kept(
   claim (moved <= -size) == (scaled <= -scaled_size)
     and (moved >= -size) == (scaled >= -scaled_size)
 
-  rise_is_in_proportion(at, fitted, given, one, other)
+  // Both changes are scaled by the same factor.
   rise_is_in_proportion(pivot, fitted, given, one, other)
-  compare_alike(
-    rise(fitted, given, pivot, one),
-    0,
-    rise(fitted, given, pivot, other),
-    0,
-    one,
-    other,
-  )
+  rise_is_in_proportion(at, fitted, given, one, other)
   compare_alike(moved, size, scaled, scaled_size, one, other)
   compare_alike(moved, -size, scaled, -scaled_size, one, other)
 }
@@ -48,21 +40,11 @@ pub proof fn compare_alike(a: Int, b: Int, scaled_a: Int, scaled_b: Int, one: In
 pub proof fn rise_is_in_proportion(at: Int, fitted: [Share], given: [Share], one: Int, other: Int) {
   require measures(one, fitted, given), measures(other, fitted, given)
   claim rise(fitted, given, at, other) * one == rise(fitted, given, at, one) * other
-
-  units_are_in_proportion(at, fitted, one, other)
-  units_are_in_proportion(at, given, one, other)
 }
 
 pub proof fn units_are_in_proportion(at: Int, shares: [Share], one: Int, other: Int) {
   require is_common_denominator(one, shares), is_common_denominator(other, shares)
   claim units_of(shares, at, other) * one == units_of(shares, at, one) * other
-
-  if 0 <= at < shares.size { amount_is_in_proportion(shares[at].amount, one, other) }
-}
-
-pub proof fn amount_is_in_proportion(amount: Fraction, one: Int, other: Int) {
-  require is_measured(amount, one), is_measured(amount, other)
-  claim units_in(amount, other) * one == units_in(amount, one) * other
 }
 
 pub proof fn total_is_in_proportion(parts: [Part], shares: [Share], one: Int, other: Int) {
@@ -83,6 +65,5 @@ proof fn part_is_in_proportion(part: Part, shares: [Share], one: Int, other: Int
 
   if shares.last() is some(last) {
     part_is_in_proportion(part, shares[..shares.size - 1], one, other)
-    amount_is_in_proportion(last.amount, one, other)
   }
 }

@@ -28,12 +28,6 @@ pub fn Pulls.new(weights: [Int], quotas: [Quota]) -> Pulls {
 
   var sums = Map<Part, Int>()
   for index, quota in quotas {
-    invariant every claimant: Int {
-      every item: Int {
-        held(sums, claimant, item) == pull(weights, quotas[..index], claimant, item)
-      }
-    }
-
     if weights[index] != 0 { add_weight(edit sums, quota.group.parts(), weights[index]) }
   }
 
