@@ -2,8 +2,8 @@
 
 ## Open questions about the spec
 - **What if only the fitted shares are too large to count?** A fit may raise a total that has no
-  limit past 2^63 - 1. No table can hold those shares, so the fit is refused as `:too_large`, whatever
-  the tolerance. Keeping such a total down instead would be a limit that nobody stated.
+  limit past 2^63 - 1. No table can hold those shares, so the fit is refused as `:too_large`,
+  whatever the tolerance. Keeping such a total down instead would be a limit that nobody stated.
 
 ## Rules that must always hold
 1. On average I get exactly the share that I was promised, in a draw and in a listed lottery.
@@ -27,7 +27,8 @@
 - The whole table's total is rounded only if a quota covers it. Two people who each have half of a
   different room may get 0, 1 or 2 rooms between them.
 - A quota is a group with optional whole limits, and a row or a column has no limit until a quota
-  gives it one. A group is some whole rows, part of one row, some whole columns or part of one column.
+  gives it one. A group is some whole rows, part of one row, some whole columns or part of one
+  column.
 - A table that's made in the ordinary way is never fitted. It's refused if its shares break a limit.
 - A short lottery has at most one outcome more than the table has fractional cells. It needn't be the
   shortest.
