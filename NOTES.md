@@ -1,12 +1,16 @@
 # Notes
 
 ## Open questions about the spec
-- **What if only the fitted shares are too large to count?** A fit may raise a total that has no
-  limit past 2^63 - 1. No table can hold those shares, so the fit is refused as `:too_large`,
-  whatever the tolerance. Keeping such a total down instead would be a limit that nobody stated.
+- **What should a roll stand for if the number of sides isn't a power of two?** The ticket says its
+  binary digits, but those aren't fair bits then. On a six-sided die, only two of 000 to 101 begin
+  with 1, so a share of 1/2 would win two times in three, against rule 1. So such a die is used as
+  the largest power of two that it holds, and a higher roll stands for no bits: with six sides, 0 to
+  3 stand for two bits each, and a 4 or a 5 is rolled again. Other fair ways waste fewer rolls, but
+  are harder to do by hand. Rule 11 fixes the choice once such a draw is published.
 
 ## Rules that must always hold
-1. On average I get exactly the share that I was promised, in a draw and in a listed lottery.
+1. On average I get exactly the share that I was promised, in a listed lottery and in a draw, with
+   fair bits or any fair die.
 2. Every cell, row, column and quota group gets its promised total rounded up or down. So I never
    get an item that I had no share of, and I always get what I was promised for certain.
 3. No outcome breaks a quota's limits.
@@ -19,6 +23,9 @@
 9. No other fit is more even, so anyone with the same shares and quotas gets the same fit, in later
    versions too.
 10. A fit is only refused for a reason that's true.
+11. Anyone with the same table, number of sides and rolls gets the same draw, in later versions too.
+12. A draw never asks for a roll once its result is settled, and never uses a roll that the die
+    doesn't have.
 
 ## Other rules
 - The order of the quotas is part of a table for a draw. It may change which assignment some bits
@@ -45,6 +52,17 @@
 - Counts are Ints, so a table is refused if a cell, row, column or group rounds up past 2^63 - 1.
 - A fraction is never negative, and a decimal is taken as written: "0.333" isn't a third.
 
+### Dice
+- A die has any number of sides from 2 up that an Int holds, and its rolls are numbered from 0.
+- A roll stands for its binary digits, highest first, and the draw is the one that those bits give.
+  With 2^n sides, or more but fewer than twice that, it has n digits, and one that needs more stands
+  for no bits.
+- A roll is asked for only when a bit is needed and none is left. Bits left over at the end are thrown
+  away, so each draw starts with a new roll.
+- A die with fewer than two sides is refused before any roll, even if the table needs none.
+- A roll that the die doesn't have is refused at once, and the refusal gives it. If the source fails,
+  the draw fails in the same way.
+
 ### Fitting
 - A fit keeps every stated limit, and any other total may move. A whole share stays as it is, and any
   other stays between the whole numbers on either side of it, and may reach one.
@@ -52,6 +70,7 @@
   the tolerance nor the order of the shares, quotas or members affects it.
 - A fit is refused first for any ordinary reason but a broken limit, then if there's no fit at all,
   and then if the best fit's largest change is more than the tolerance. An equal change is accepted.
+- A fit whose best shares are too large to count is refused as `:too_large`, ahead of the tolerance.
 - If there's no fit, the refusal names quotas that can't be kept together, though they could without
   any one of them. They're in order of position. Which such set is named may change between versions.
 - There's one fitted share for each that was given, even if it was 0 or has become 0.
