@@ -5,6 +5,7 @@ pub module
 import ./src/assignment
 import ./src/audit
 import ./src/coin { bits_read }
+import ./src/die { Die }
 import ./src/fit_rules
 import ./src/fitting
 import ./src/fraction
@@ -22,6 +23,7 @@ import ./src/wiring
 
 pub type Assignment = assignment.Assignment
 pub type Award = assignment.Award
+pub type DiceRefusal = refusal.DiceRefusal
 pub type FitRefusal = refusal.FitRefusal
 pub type Fraction = fraction.Fraction
 pub type FractionError = fraction.FractionError
@@ -199,6 +201,20 @@ pub fn Table.draw<E>(self, next_bit: fn() -> Bool fails E) -> Assignment fails E
   } except [next_bit]
 
   @assignment(rounding.round(@network, next_bit))
+}
+
+// Draws one assignment from the rolls of a die, which are numbered from 0. Each roll stands for its
+// binary digits, highest first, and the assignment is the one that `draw` gives for those bits.
+//
+// If `sides` isn't a power of two, the die is used as the largest one that it holds, and a higher
+// roll stands for no bits. So with any fair die, each cell's expected count is exactly its share.
+//
+// A roll is only asked for when a bit is needed and none is left, and any left at the end are
+// thrown away. If `next_roll` fails, so does the draw.
+pub fn Table.draw_with_dice<E>(self, sides: Int, next_roll: fn() -> Int fails E) -> Assignment
+    fails E | DiceRefusal {
+  var die = Die(sides)
+  @draw(() => die.next_bit(next_roll))
 }
 
 // Lists a lottery whose average is exactly the table. Its chances are positive and add up to 1.

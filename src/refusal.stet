@@ -43,3 +43,17 @@ pub FitRefusal is Shown {
     }
   }
 }
+
+// Why a draw can't be made with a die.
+pub type DiceRefusal =
+  | too_few_sides(Int)  // The die has this many sides, which is fewer than two.
+  | no_such_roll(Int)   // The source gave this roll, which the die doesn't have.
+
+pub DiceRefusal is Shown {
+  fn text(self) -> Text {
+    match self {
+      :too_few_sides(sides) => "a die needs at least 2 sides, not {sides}"
+      :no_such_roll(roll) => "the die has no roll {roll}"
+    }
+  }
+}
