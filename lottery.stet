@@ -5,7 +5,7 @@ pub module
 import ./src/assignment
 import ./src/audit
 import ./src/coin { bits_read }
-import ./src/die { Die }
+import ./src/die { Die, are_rolls_of, bits_of, is_last_needed, rolls_read }
 import ./src/fit_rules
 import ./src/fitting
 import ./src/fraction
@@ -213,8 +213,29 @@ pub fn Table.draw<E>(self, next_bit: fn() -> Bool fails E) -> Assignment fails E
 // thrown away. If `next_roll` fails, so does the draw.
 pub fn Table.draw_with_dice<E>(self, sides: Int, next_roll: fn() -> Int fails E) -> Assignment
     fails E | DiceRefusal {
+  claim if succeeds { @allows(result) }
+
+  // Every roll is one that the die has, and the last was needed for a bit that the draw read.
+  claim if succeeds {
+    are_rolls_of(sides, rolls_read()) and is_last_needed(sides, rolls_read(), bits_read().size)
+  } except [next_roll]
+
+  // The draw reads the bits that the rolls stand for, and gives what `draw` does for them.
+  claim if succeeds { bits_read().is_prefix_of(bits_of(sides, rolls_read())) } except [next_roll]
+  claim every bits: List<Bool> {
+    if succeeds and bits_read().is_prefix_of(bits) { @is_drawn_by(result, bits) }
+  } except [next_roll]
+
+  claim if sides < 2 {
+    fails DiceRefusal.too_few_sides(_) and rolls_read().is_empty()
+  } except [next_roll]
+
   var die = Die(sides)
-  @draw(() => die.next_bit(next_roll))
+  drawn = @draw(() => die.next_bit(next_roll))
+  prove die.sides == sides
+  prove die.rolls == rolls_read()
+  prove die.bits == bits_read()
+  drawn
 }
 
 // Lists a lottery whose average is exactly the table. Its chances are positive and add up to 1.
