@@ -3,6 +3,7 @@
 import big { Nat }
 import ./lottery { Assignment, Fit, Fraction, Quota, Share, Table }
 import ./src/coin { bits_read }
+import ./src/die { digits_name_one_number, number_of, stands_for, width_of }
 import ./src/fit_laws { awards_stay_near, highest, lowest, most_even_fits_agree }
 import ./src/fit_rules { is_fit, is_most_even, units_of }
 import ./src/network { Arc, Slack }
@@ -66,6 +67,23 @@ proof fn total_is_fair(table: Table, claimant: Int, item: Int, bits: [Bool], len
     table.mean_is_fair(bits, claimant, item)
     total_is_fair(table, claimant, item, bits + [false], length - 1)
     total_is_fair(table, claimant, item, bits + [true], length - 1)
+  }
+}
+
+// A fair die gives fair bits, whatever its number of sides. A roll stands for a fixed number of
+// bits or for none, and each string of that many is just one roll's, so none is likelier than
+// another.
+pub proof fn a_die_favors_no_bits(sides: Int, bits: [Bool]) {
+  require sides >= 2, bits.size == width_of(sides)
+  claim bits.size >= 1 and 0 <= number_of(bits) < sides
+  claim every roll in 0..sides {
+    stands_for(sides, roll).size == bits.size or stands_for(sides, roll).is_empty()
+  }
+
+  claim every roll in 0..sides {
+    (stands_for(sides, roll) == bits) == (roll == number_of(bits))
+  } by {
+    if roll < 1 << bits.size { digits_name_one_number(roll, bits) }
   }
 }
 

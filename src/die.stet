@@ -98,3 +98,34 @@ pub spec fn digits_of(number: Int, count: Int) -> [Bool] {
   if count <= 0 { return [] }
   [(number >> (count - 1)).floor_mod(2) == 1] + digits_of(number, count - 1)
 }
+
+// The number that has these binary digits, highest first.
+pub spec fn number_of(bits: [Bool]) -> Int {
+  claim 0 <= result < 1 << bits.size
+
+  last = bits.last() else return 0
+  2 * number_of(bits[..bits.size - 1]) + if last { 1 } else { 0 }
+}
+
+// Each string of digits is written by just one of the numbers that fit in so many.
+pub proof fn digits_name_one_number(number: Int, bits: [Bool]) {
+  require 0 <= number < 1 << bits.size
+  decreases bits.size
+  claim (digits_of(number, bits.size) == bits) == (number == number_of(bits))
+
+  if bits.size > 0 {
+    lowest_digit_is_last(number, bits.size - 1)
+    digits_name_one_number(number / 2, bits[..bits.size - 1])
+  }
+}
+
+proof fn lowest_digit_is_last(number: Int, count: Int) {
+  require number >= 0, count >= 0
+  decreases count
+  claim digits_of(number, count + 1) == digits_of(number / 2, count) + [number % 2 == 1]
+
+  if count > 0 {
+    prove number >> count == (number / 2) >> (count - 1)
+    lowest_digit_is_last(number, count - 1)
+  }
+}
