@@ -1,4 +1,5 @@
-// Runs tables that are too large for the other tests: a long cycle, deep quotas and a long list.
+// Runs tables that are too large for the other tests: a long cycle, deep quotas, a long list and a
+// raffle with dice.
 
 import lottery { Assignment, Fraction, Quota, Share, Table }
 import random
@@ -50,8 +51,24 @@ fn check_long_list(size: Size) {
   if outcomes.any(outcome => outcome.assignment.awards.size != size) { panic("a row is unfilled") }
 }
 
+// Half of the claimants win, and each pair of them takes one bit.
+fn check_many_rolls(size: Size, sides: Int, bits_per_roll: Int) {
+  table = Table.from_rows(List.filled(size, List.filled(1, Fraction(1, 2))))
+  var rng = random.new(3), used = 0
+  drawn = table.draw_with_dice(sides, () => {
+    roll = rng.below(sides)
+    if roll < 1 << bits_per_roll { used += 1 }
+    roll
+  })
+
+  if drawn.awards.size != size / 2 { panic("{drawn.awards.size} of {size} won") }
+  if used != (size / 2).ceil_div(bits_per_roll) { panic("{used} rolls were used") }
+}
+
 fn main() {
   check_long_cycle(100_000)
   check_deep_quotas(1_400)
   check_long_list(60)
+  check_many_rolls(200_000, 6, bits_per_roll: 2)
+  check_many_rolls(200_000, Int.max_value(), bits_per_roll: 62)
 }
