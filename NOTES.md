@@ -57,8 +57,8 @@
 - A roll stands for its binary digits, highest first, and the draw is the one that those bits give.
   With 2^n sides, or more but fewer than twice that, it has n digits, and one that needs more stands
   for no bits.
-- A roll is asked for only when a bit is needed and none is left. Bits left over at the end are thrown
-  away, so each draw starts with a new roll.
+- A roll is asked for only when a bit is needed and none is left. Bits left over at the end are
+  thrown away, so each draw starts with a new roll.
 - A die with fewer than two sides is refused before any roll, even if the table needs none.
 - A roll that the die doesn't have is refused at once, and the refusal gives it. If the source fails,
   the draw fails in the same way.
