@@ -124,8 +124,5 @@ proof fn lowest_digit_is_last(number: Int, count: Int) {
   decreases count
   claim digits_of(number, count + 1) == digits_of(number / 2, count) + [number % 2 == 1]
 
-  if count > 0 {
-    prove number >> count == (number / 2) >> (count - 1)
-    lowest_digit_is_last(number, count - 1)
-  }
+  if count > 0 { lowest_digit_is_last(number, count - 1) }
 }
