@@ -60,8 +60,8 @@
 - A roll is asked for only when a bit is needed and none is left. Bits left over at the end are
   thrown away, so each draw starts with a new roll.
 - A die with fewer than two sides is refused before any roll, even if the table needs none.
-- A roll that the die doesn't have is refused at once, and the refusal gives it. If the source fails,
-  the draw fails in the same way.
+- A roll that the die doesn't have is refused at once, and the refusal gives it. If the source
+  fails, the draw fails in the same way.
 
 ### Fitting
 - A fit keeps every stated limit, and any other total may move. A whole share stays as it is, and any
