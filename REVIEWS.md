@@ -69,3 +69,63 @@ The dice claims aren't tied to the caller's source, as `draw` is by a law in pro
 I halved each roll as it was read, and then separately asked for a spare roll after the draw. Both
 passed `stet prove`, and tests/dice.tests caught both. README.md now says that this part is only
 tested. The rest of what it calls proved matches the claims.
+
+## 2027-01-07, at 3c26638
+
+A second review, of what the first didn't try. One bug, which is in the time to refuse a fit. I saw
+no wrong answer, false refusal or panic. Times are from an optimized build of a program that imports
+the package, with up to three runs at once on four cores.
+
+### Bug: a fit takes minutes to name one quota, if many can't be kept
+**Input.** 100,000 pupils each have 0.3333 of items 0 to 2, except that every tenth pupil has no
+shares, as if they hadn't applied. Each of the 100,000 rows has a quota of exactly 1, there are no
+other quotas, and the tolerance is 0.001.
+
+**The right answer** is `no_fit`, naming any one of the empty rows, in about a second. README.md
+says that naming a conflict takes a few passes over the table for each quota in it, and this one has
+a single quota. With just one empty row it takes 0.5 s, and `Table` refuses the same input in 0.1 s.
+
+**What it did.** It named quota 99990, which is true, but took 116 s. The time grows with the number
+of rows times the number that are at fault. So a slip in every row is worse, such as giving 33.33
+for a third, with each row limited to at most 1. Each refusal below named just one quota.
+
+| Pupils | At fault | Time |
+|-:|-|-:|
+| 100,000 | None, so it's fitted | 1.2 s |
+| 100,000 | 1 empty row | 0.5 s |
+| 100,000 | 1,000 empty rows | 14 s |
+| 100,000 | 10,000 empty rows | 116 s |
+| 30,000 | 1 row in percent | 0.1 s |
+| 10,000 | Every row in percent | 14 s |
+| 30,000 | Every row in percent | 129 s |
+| 100,000 | Every row in percent | Stopped after 240 s |
+
+### For the owner to decide
+**A draw from a rota can take minutes.** In a rota, claimant c has shares of just the items c to
+c + 3. With 40,000 claimants and random four-decimal shares, where each row and nearly every column
+adds up to exactly 1, a draw took 123 s. With 10,000 it took 5 s. Many other rotas of 40,000 took
+under a second. README.md warns of "a long chain that many cycles share", so I don't count this as a
+bug. But its example has claimants with shares of both ends, and a user wouldn't see a rota in that.
+Should README.md name this shape? Rule 6 means that a faster draw would have to give the same
+results.
+
+To see it without random numbers, let t(c) be `c * c % 997` and u(c) be `c * c % 991`. Claimant c of
+100,000 has 2,500 ten-thousandths of each of their four items, plus t(c), u(c) - t(c) - t(c + 1),
+t(c + 1) - u(c) - u(c + 1) and u(c + 1) in turn. There are no quotas. A draw takes 0.3 s, but 52 s if
+the claimants are numbered in reverse.
+
+### What else I tried
+- 3,000 random fits of up to 30 by 20, with many ties, deeply nested and equal groups of all four
+  kinds, and shares above 1. Each was then drawn and listed, and checked in exact fractions. Swapping
+  claimants with items gave the same fit, and fitting a fit again changed nothing. 27 were conflicts,
+  and leaving out any of the first six quotas that one named allowed a fit.
+- 1,500 draws with dice of 2 to 49 sides, each cut off at every roll by a failing source and by a
+  roll that the die lacks. Each failed as it should. A source that itself drew from the same table
+  made no difference.
+- Two overlapping groups among 100,000 row quotas, listed first or last, were refused in 0.1 s.
+- Draws from grids of 90,000 claimants, a raffle of 200,000 unequal shares and groups nested 2,000
+  deep each took under a second. Lists of 3,000 to 4,500 outcomes took about 2 s.
+- Fits of a rota of 4,000 and a raffle of 100,000 took under 2 s. One of 2,000 pupils with exact
+  floats took 0.2 s, or 9 s with stray shares as small as 10^-300.
+- A `Fraction` that isn't in lowest terms can't get in by JSON or as a test's generated input, since
+  both are refused. So a caller has to save shares as text.
