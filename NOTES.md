@@ -1,12 +1,7 @@
 # Notes
 
 ## Open questions about the spec
-- **What should a roll stand for if the number of sides isn't a power of two?** The ticket says its
-  binary digits, but those aren't fair bits then. On a six-sided die, only two of 000 to 101 begin
-  with 1, so a share of 1/2 would win two times in three, against rule 1. So such a die is used as
-  the largest power of two that it holds, and a higher roll stands for no bits: with six sides, 0 to
-  3 stand for two bits each, and a 4 or a 5 is rolled again. Other fair ways waste fewer rolls, but
-  are harder to do by hand. Rule 11 fixes the choice once such a draw is published.
+None.
 
 ## Rules that must always hold
 1. On average I get exactly the share that I was promised, in a listed lottery and in a draw, with
@@ -54,9 +49,9 @@
 
 ### Dice
 - A die has any number of sides from 2 up that an Int holds, and its rolls are numbered from 0.
-- A roll stands for its binary digits, highest first, and the draw is the one that those bits give.
-  With 2^n sides, or more but fewer than twice that, it has n digits, and one that needs more stands
-  for no bits.
+- A die is used as the largest power of two, 2^n, that it holds, and a higher roll stands for no
+  bits. Any other stands for its n binary digits, highest first, and the draw is the one that those
+  bits give.
 - A roll is asked for only when a bit is needed and none is left. Bits left over at the end are
   thrown away, so each draw starts with a new roll.
 - A die with fewer than two sides is refused before any roll, even if the table needs none.
@@ -64,8 +59,10 @@
   fails, the draw fails in the same way.
 
 ### Fitting
-- A fit keeps every stated limit, and any other total may move. A whole share stays as it is, and any
-  other stays between the whole numbers on either side of it, and may reach one.
+- A fit keeps every stated limit. A row, a column or a group that has no limit may move, even if its
+  total was whole.
+- A whole share stays as it is, and any other stays between the whole numbers on either side of it,
+  and may reach one.
 - The best fit has the smallest largest change, then the smallest second largest, and so on. Neither
   the tolerance nor the order of the shares, quotas or members affects it.
 - A fit is refused first for any ordinary reason but a broken limit, then if there's no fit at all,
