@@ -4,6 +4,9 @@
 // Then no other fit has a higher weighted sum. Say too that each share with a pull can't move
 // against it, without passing a whole number or making a large change larger. Then no other fit has
 // a lower sum either, unless it does one of those. So the shares with a pull can't move at all.
+//
+// That holds for any few of the quotas too, since every other fit has to keep those. So the check
+// takes a few at a time, and looks at just the shares that they cover.
 
 part evenness_proof
 
@@ -19,9 +22,11 @@ import ./proportion {
 }
 import ./quota { Quota }
 import ./reasons { is_common_denominator, promised_to }
-import ./rules { is_measured, parts_in }
-import ./share { Share }
-import ./weights { Pulls, pull, pulled, pulled_shares, sums_agree, weighted_totals }
+import ./rules { covers, is_measured, parts_in }
+import ./share { Part, Share }
+import ./weights {
+  Pulls, only_covered_cells_are_pulled, pull, pulled, pulled_shares, sums_agree, weighted_totals,
+}
 
 // Whether an amount has reached each end of its range.
 data Ends { is_lowest: Bool, is_highest: Bool }
@@ -31,48 +36,60 @@ data Standing {
   rises: List<Integer>,
   shares: List<Ends>,
   totals: List<Ends>,
-  // The positions of the shares that aren't whole, since most of a large table's may be 0.
-  movable: List<Size>,
+  // For each part that a quota lists, the positions of its shares that aren't whole.
+  movable: Map<Part, List<Size>>,
 }
 
-// `weights_for` is given the size of a change, and should settle the shares whose change is that.
+// Some of the quotas, and the positions of the shares in them that aren't whole.
+data Scope { quotas: List<Quota>, totals: List<Ends>, movable: List<Size> }
+
+// Each of `scopes` lists the positions of some quotas. `weights_for` is given the position of a
+// scope and the size of a change. It should weigh that scope's quotas, so as to settle the shares
+// in them whose change is that.
 pub fn is_shown(
   fitted: [Share],
   given: [Share],
   quotas: [Quota],
   one: Nat,
-  weights_for: pure fn(Nat) -> List<Int>,
+  scopes: [List<Size>],
+  weights_for: pure fn(Size, Nat) -> List<Int>,
 ) -> Bool {
   require fitted.size == given.size
   claim if result and stays_near(fitted, given, one.value()) { is_most_even(fitted, given, quotas) }
 
   standing = Standing.of(fitted, given, quotas, one)
-  var is_done = standing.rises.map(each => each.is_zero()), order = copy standing.movable
+  var is_done = standing.rises.map(each => each.is_zero())
   proof unchanged_shares_are_settled(fitted, given, quotas, one.value())
 
-  // The weights for one size often settle smaller changes too.
-  order.sort_with((a, b) => standing.rises[a].magnitude.compare(standing.rises[b].magnitude) > 0)
-  for pivot in order {
-    invariant if stays_near(fitted, given, one.value()) {
-      every at in 0..given.size {
-        if is_done[at] { is_settled(at, fitted, given, quotas) }
-      }
-    }
+  for index, positions in scopes {
+    invariant is_done.size == given.size
+      and are_settled(is_done, fitted, given, quotas, one.value())
 
-    if is_done[pivot] { continue }
-    weights = weights_for(standing.rises[pivot].magnitude)
-    held = standing.held_by(weights, pivot, given, quotas) else return false
-    proof held_shares_are_settled(
-      held,
-      weights,
-      pivot,
-      standing,
-      fitted,
-      given,
-      quotas,
-      one.value(),
-    )
-    for at in held { is_done[at] = true }
+    scope = standing.scope(positions, given, quotas)
+
+    // The weights for one size often settle smaller changes too.
+    var order = copy scope.movable
+    order.sort_with((a, b) => standing.rises[a].magnitude.compare(standing.rises[b].magnitude) > 0)
+    for pivot in order {
+      invariant is_done.size == given.size
+        and are_settled(is_done, fitted, given, quotas, one.value())
+
+      if is_done[pivot] { continue }
+      weights = weights_for(index, standing.rises[pivot].magnitude)
+      held = standing.held_by(weights, pivot, given, scope) else return false
+      proof held_shares_are_settled(
+        held,
+        weights,
+        pivot,
+        standing,
+        scope,
+        fitted,
+        given,
+        quotas,
+        one.value(),
+      )
+      for at in held { is_done[at] = true }
+    }
   }
 
   is_done.all(each => each)
@@ -102,9 +119,52 @@ fn Standing.of(fitted: [Share], given: [Share], quotas: [Quota], one: Nat) -> St
     })
   }
 
-  positions = List<Size>.filled_by(given.size, at => at)
-  movable = positions.filter(at => not (shares[at].is_lowest and shares[at].is_highest))
+  movable = movable_by_part(shares, given, quotas)
   Standing { rises: rises_of(fitted, given, one), shares, totals, movable }
+}
+
+fn movable_by_part(shares: [Ends], given: [Share], quotas: [Quota]) -> Map<Part, List<Size>> {
+  require shares.size == given.size
+  claim lists_movable(result, shares, given)
+
+  var movable = Map<Part, List<Size>>()
+  for quota in quotas {
+    for part in quota.group.parts() { movable[part] = [] }
+  }
+
+  for at, Share { claimant, item, .. } in given {
+    invariant lists_movable(movable, shares, given[..at])
+
+    if shares[at].is_stuck() { continue }
+    add_position(edit movable, :cell(claimant, item), at)
+    add_position(edit movable, :row(claimant), at)
+    add_position(edit movable, :column(item), at)
+  }
+
+  movable
+}
+
+fn add_position(edit movable: Map<Part, List<Size>>, part: Part, at: Size) {
+  if edit movable.get(part) is some(positions) { positions.push(at) }
+}
+
+fn Standing.scope(self, positions: [Size], given: [Share], quotas: [Quota]) -> Scope {
+  claim if lists_movable(@movable, @shares, given) and @totals.size == quotas.size {
+    @has_scope(result, given, quotas)
+  }
+
+  var movable = Set<Size>()
+  for index in positions {
+    for part in quotas[index].group.parts() {
+      movable.extend(@movable.get(part) else panic("each quota's parts are listed"))
+    }
+  }
+
+  Scope {
+    quotas: positions.map(index => quotas[index]),
+    totals: positions.map(index => @totals[index]),
+    movable: movable.keys(),
+  }
 }
 
 // Returns the shares that have a pull, and a change no larger than the pivot's. Returns none if the
@@ -114,19 +174,19 @@ fn Standing.held_by(
   weights: [Int],
   pivot: Size,
   given: [Share],
-  quotas: [Quota],
+  scope: Scope,
 ) -> List<Size>? {
-  claim if result is some(held) { @is_held(held, weights, pivot, given, quotas) }
+  claim if result is some(held) { @is_held(held, weights, pivot, given, scope) }
 
-  if weights.size != quotas.size { return none }
+  if weights.size != scope.quotas.size { return none }
   for index, weight in weights {
-    if not @totals[index].stops(weight) { return none }
+    if not scope.totals[index].stops(weight) { return none }
   }
 
-  pulls = Pulls(weights, quotas)
+  pulls = Pulls(weights, scope.quotas)
   size = @rises[pivot].magnitude
   var held = List<Size>()
-  for at in @movable {
+  for at in scope.movable {
     force = pulls.on(given[at])
     if force == 0 { continue }
     order = @rises[at].magnitude.compare(size)
@@ -143,7 +203,37 @@ fn Ends.stops(self, direction: Int) -> Bool {
   (direction <= 0 or @is_highest) and (direction >= 0 or @is_lowest)
 }
 
+// A whole share is at both ends of its range.
+fn Ends.is_stuck(self) -> Bool { @is_lowest and @is_highest }
+
 // The claims above are written in these terms.
+
+spec fn are_settled(
+  is_done: [Bool],
+  fitted: [Share],
+  given: [Share],
+  quotas: [Quota],
+  one: Int,
+) -> Bool {
+  if stays_near(fitted, given, one) {
+    every at in 0..is_done.size {
+      if is_done[at] { is_settled(at, fitted, given, quotas) }
+    }
+  }
+}
+
+spec fn lists_movable(movable: Map<Part, List<Size>>, shares: [Ends], given: [Share]) -> Bool {
+  given.size <= shares.size and every part: Part {
+    if movable.get(part) is some(positions) { has_movable(positions, part, shares, given) }
+  }
+}
+
+// Each share in this part is stuck, or else its position is listed.
+spec fn has_movable(positions: [Size], part: Part, shares: [Ends], given: [Share]) -> Bool {
+  given.size <= shares.size and every at, share in given {
+    if covers(part, share.claimant, share.item) { shares[at].is_stuck() or positions.has(at) }
+  }
+}
 
 spec fn Ends.are_of_share(self, at: Int, fitted: [Share], given: [Share], one: Int) -> Bool {
   0 <= at < given.size
@@ -171,7 +261,20 @@ spec fn Standing.describes(
     and (every at, each in @rises { each.value() == rise(fitted, given, at, one) })
     and (every at, ends in @shares { ends.are_of_share(at, fitted, given, one) })
     and (every index, ends in @totals { ends.are_of_total(quotas[index], fitted, one) })
-    and every at, ends in @shares { (ends.is_lowest and ends.is_highest) or @movable.has(at) }
+    and lists_movable(@movable, @shares, given)
+}
+
+spec fn Standing.has_scope(self, scope: Scope, given: [Share], quotas: [Quota]) -> Bool {
+  scope.totals.size == scope.quotas.size
+    and @totals.size == quotas.size
+    and (every at, quota in scope.quotas {
+      any index in 0..quotas.size {
+        quota == quotas[index] and scope.totals[at] == @totals[index]
+      }
+    })
+    and every quota in scope.quotas {
+      every part in parts_in(quota.group) { has_movable(scope.movable, part, @shares, given) }
+    }
 }
 
 spec fn Standing.is_held(
@@ -180,13 +283,13 @@ spec fn Standing.is_held(
   weights: [Int],
   pivot: Int,
   given: [Share],
-  quotas: [Quota],
+  scope: Scope,
 ) -> Bool {
-  weights.size == quotas.size
-    and weights.size <= @totals.size
-    and (every index, weight in weights { @totals[index].stops(weight) })
-    and (every at in @movable { @resists(at, weights, pivot, given, quotas) })
-    and every at in held { @is_pulled(at, weights, pivot, given, quotas) }
+  weights.size == scope.quotas.size
+    and weights.size <= scope.totals.size
+    and (every index, weight in weights { scope.totals[index].stops(weight) })
+    and (every at in scope.movable { @resists(at, weights, pivot, given, scope.quotas) })
+    and every at in held { @is_pulled(at, weights, pivot, given, scope.quotas) }
 }
 
 spec fn Standing.resists(

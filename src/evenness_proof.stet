@@ -68,23 +68,43 @@ proof fn held_shares_are_settled(
   weights: [Int],
   pivot: Int,
   standing: Standing,
+  scope: Scope,
   fitted: [Share],
   given: [Share],
   quotas: [Quota],
   one: Int,
 ) {
   require standing.describes(fitted, given, quotas, one), 0 <= pivot < given.size
-  require standing.is_held(held, weights, pivot, given, quotas)
+  require standing.has_scope(scope, given, quotas)
+  require standing.is_held(held, weights, pivot, given, scope)
   claim if stays_near(fitted, given, one) {
     every at in held { is_settled(at, fitted, given, quotas) }
   }
 
   if stays_near(fitted, given, one) {
-    prove holds(weights, pivot, fitted, given, quotas, one)
+    prove every at in 0..given.size {
+      is_braced(at, pull_at(at, weights, given, scope.quotas), pivot, fitted, given, one)
+    } by {
+      only_covered_cells_are_pulled(weights, scope.quotas, given[at].claimant, given[at].item)
+    }
+
+    prove holds(weights, pivot, fitted, given, scope.quotas, one)
     prove every at in held { is_settled(at, fitted, given, quotas) } by {
-      pulled_share_is_settled(at, weights, pivot, fitted, given, quotas, one)
+      pulled_share_is_settled(at, weights, pivot, fitted, given, scope.quotas, one)
+      more_quotas_leave_it_settled(at, fitted, given, scope.quotas, quotas)
     }
   }
+}
+
+proof fn more_quotas_leave_it_settled(
+  at: Int,
+  fitted: [Share],
+  given: [Share],
+  few: [Quota],
+  quotas: [Quota],
+) {
+  require is_settled(at, fitted, given, few), every quota in few { quotas.has(quota) }
+  claim is_settled(at, fitted, given, quotas)
 }
 
 proof fn pulled_share_is_settled(

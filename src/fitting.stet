@@ -69,7 +69,15 @@ pub fn best_fit(
   one = promises.denominator.mul(fineness)
   fitted = changed(shares, flow.amounts[quotas.size..], one)
   if not fit_audit.is_valid(fitted, shares, quotas, one) { panic("the shares don't fit") }
-  if not evenness.is_shown(fitted, shares, quotas, one, cap => weights_at(flow, quotas.size, cap)) {
+  scopes = [List<Size>.filled_by(quotas.size, at => at)]
+  if not evenness.is_shown(
+    fitted,
+    shares,
+    quotas,
+    one,
+    scopes,
+    (_, cap) => weights_at(flow, quotas.size, cap),
+  ) {
     panic("there may be a more even fit")
   }
 

@@ -108,6 +108,22 @@ pub spec fn lowest_sum(weights: [Int], quotas: [Quota], given: [Share]) -> Int {
     + weight * if weight > 0 { floor(last.amount) } else { ceiling(last.amount) }
 }
 
+pub proof fn only_covered_cells_are_pulled(
+  weights: [Int],
+  quotas: [Quota],
+  claimant: Int,
+  item: Int,
+) {
+  decreases quotas.size
+  claim pull(weights, quotas, claimant, item) == 0 or any quota in quotas {
+    any part in parts_in(quota.group) { covers(part, claimant, item) }
+  }
+
+  if quotas.size > 0 {
+    only_covered_cells_are_pulled(weights, quotas[..quotas.size - 1], claimant, item)
+  }
+}
+
 pub proof fn a_gap_rules_out_fits(weights: [Int], given: [Share], quotas: [Quota]) {
   require are_limited(weights, quotas)
   require highest_sum(weights, quotas) < lowest_sum(weights, quotas, given)
