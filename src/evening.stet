@@ -59,6 +59,6 @@ fn Search.raise_cap(edit self, edit flow: Flow, take first: Jam) -> Bool {
   }
 }
 
-fn quotient(number: Nat, divisor: Nat) -> Nat {
+pub fn quotient(number: Nat, divisor: Nat) -> Nat {
   number.div_rem(divisor)?.quotient else panic("the divisor isn't 0")
 }

@@ -7,13 +7,14 @@
 
 import big { Integer, Nat }
 import ./conflict
-import ./evening
+import ./evening { quotient }
 import ./evenness
 import ./fit_audit
 import ./fit_rules { is_best_fit, is_conflict, is_flaw, is_flawless }
 import ./flow { Bounds, Flow, Link }
 import ./fraction { Fraction, reduced }
 import ./nesting { Nesting }
+import ./pieces { EvenPiece, Layout, common_fineness }
 import ./promises { Promises }
 import ./quota { Group, Quota, Side }
 import ./refusal { FitRefusal, Refusal }
@@ -62,33 +63,39 @@ pub fn best_fit(
   }
 
   links = quota_links(quotas, promises, groups) + share_links(shares, promises, groups)
-  var flow = Flow(quotas.size + 1, copy links)
-  fineness = evening.even_out(edit flow)
-    else fail FitRefusal.no_fit(conflict_in(links, shares, quotas, promises.denominator))
+  layout = Layout(quotas.size, links)
 
-  one = promises.denominator.mul(fineness)
-  fitted = changed(shares, flow.amounts[quotas.size..], one)
-  if not fit_audit.is_valid(fitted, shares, quotas, one) { panic("the shares don't fit") }
-  scopes = [List<Size>.filled_by(quotas.size, at => at)]
-  if not evenness.is_shown(
-    fitted,
-    shares,
-    quotas,
-    one,
-    scopes,
-    (_, cap) => weights_at(flow, quotas.size, cap),
-  ) {
-    panic("there may be a more even fit")
+  // This comes first, so that a refusal doesn't wait for other pieces to be evened out.
+  for piece in layout.unlinked_pieces() {
+    var flow = layout.flow_of(piece)
+    if flow.balance(promises.denominator) is not none {
+      fail FitRefusal.no_fit(conflict_in(copy layout.links, shares, quotas, promises.denominator))
+    }
   }
 
+  evened = layout.even_out()
+  fineness = common_fineness(evened)
+  one = promises.denominator.mul(fineness)
+  fitted = changed(shares, quotas.size, evened, promises.denominator)
+  if not fit_audit.is_valid(fitted, shares, quotas, one) { panic("the shares don't fit") }
+
+  scopes = evened.map(each => each.piece.quotas)
+  is_best = evenness.is_shown(fitted, shares, quotas, one, scopes, (scope, size) => {
+    weights_at(evened[scope], size, fineness)
+  })
+
+  if not is_best { panic("there may be a more even fit") }
   (fitted, fit_audit.largest_change(fitted, shares, one))
 }
 
-// Weighs each quota by how far its link climbs. One that climbs is full, and one that falls is at
-// its least, since there's never room to pass an amount to a higher rank.
-fn weights_at(flow: Flow, quota_count: Size, cap: Nat) -> List<Int> {
-  ranks = flow.ranks(cap)
-  flow.links[..quota_count].map(link => Int(ranks[link.to]) - Int(ranks[link.from]))
+// Weighs each of the piece's quotas by how far its link climbs. One that climbs is full, and one
+// that falls is at its least, since there's never room to pass an amount to a higher rank. The cap
+// is in a unit that has this fineness.
+fn weights_at(evened: EvenPiece, cap: Nat, fineness: Nat) -> List<Int> {
+  ranks = evened.flow.ranks(quotient(cap.mul(evened.fineness), fineness))
+  evened.flow.links[..evened.piece.quotas.size].map(
+    link => Int(ranks[link.to]) - Int(ranks[link.from])
+  )
 }
 
 // Names some quotas that no fit can keep together. No share changes by more than `one`.
@@ -106,14 +113,22 @@ fn conflict_in(take links: List<Link>, shares: [Share], quotas: [Quota], one: Na
   named
 }
 
-// There's a change for each share that isn't whole, in units of `1 / denominator`.
-fn changed(shares: [Share], changes: [Integer], denominator: Nat) -> List<Share> {
-  var fitted = copy shares, done = 0
-  for edit share in fitted {
-    if share.amount.is_whole() { continue }
-    units = share.amount.numerator_over(denominator).to_integer().add(changes[done])
-    share.amount = reduced(units.magnitude, denominator)
-    done += 1
+// The links of the shares that aren't whole come after those of the quotas.
+fn changed(
+  shares: [Share],
+  quota_count: Size,
+  evened: [EvenPiece],
+  denominator: Nat,
+) -> List<Share> {
+  linked =
+    List<Size>.filled_by(shares.size, at => at).filter(at => not shares[at].amount.is_whole())
+  var fitted = copy shares
+  for EvenPiece { piece, flow, fineness } in evened {
+    one = denominator.mul(fineness)
+    for at, change in flow.amounts[piece.quotas.size..] {
+      edit amount = fitted[linked[piece.shares[at] - quota_count]].amount
+      amount = reduced(amount.numerator_over(one).to_integer().add(change).magnitude, one)
+    }
   }
 
   fitted
@@ -124,8 +139,10 @@ fn quota_links(quotas: [Quota], promises: Promises, groups: Groups) -> List<Link
   List.filled_by(quotas.size, index => {
     Quota { group, at_least, at_most } = quotas[index]
     total = promises.groups[index].total.units(promises.denominator).to_integer()
+
+    // No total can fall below 0, so that's no limit.
     bounds = Bounds {
-      least: one.mul_int(at_least).sub(total),
+      least: if at_least > 0 { some(one.mul_int(at_least).sub(total)) } else { none },
       most: at_most.map(most => one.mul_int(most).sub(total)),
     }
 

@@ -1,0 +1,100 @@
+// Cuts a fit's network into pieces, which can be balanced apart.
+//
+// A quota that limits nothing, and is inside none that does, passes on whatever it's given. So its
+// node may as well be the hub. And the hub is in balance once every other node is, so nodes that
+// only the hub joins have no effect on each other.
+
+import big { Integer, Nat }
+import graph { Graph, UnionFind }
+import ./evening
+import ./flow { Flow, Link }
+
+// Each quota's link and node have its position. The hub's node comes after them, as do the shares'
+// links.
+pub type Layout {
+  pub readonly links: List<Link>,
+  hub: Size,
+  // The nodes of the quotas, with each after the one around it.
+  outermost_first: List<Size>,
+}
+
+// Some quotas, and the links of the shares in them. Both are in order.
+pub data Piece { quotas: List<Size>, shares: List<Size> }
+
+// The flow has the piece's links in their order, in a unit that's `fineness` times as fine.
+pub data EvenPiece { piece: Piece, flow: Flow, fineness: Nat }
+
+pub fn Layout.new(quota_count: Size, take links: List<Link>) -> Layout {
+  steps = List<(Int, Int)>.filled_by(quota_count, node => (node, outer_of(node, links)))
+  tree = Graph.from_edges(quota_count + 1, steps) else panic("each link is between two nodes")
+  order = tree.reverse_toposort() catch _ { panic("no quota is inside itself") }
+  outermost_first = order.map(node => Size(node)).filter(node => node != quota_count)
+  Layout { links, hub: quota_count, outermost_first }
+}
+
+fn outer_of(node: Size, links: [Link]) -> Size {
+  if links[node].from == node { links[node].to } else { links[node].from }
+}
+
+// Returns the pieces that no limit links. A share that's in none of them has no reason to change.
+pub fn Layout.unlinked_pieces(self) -> List<Piece> {
+  var is_bound = List.filled(@hub + 1, false)
+  for node in @outermost_first {
+    bounds = @links[node].bounds
+    is_bound[node] =
+      bounds.least is not none or bounds.most is not none or is_bound[outer_of(node, @links)]
+  }
+
+  @pieces(is_bound)
+}
+
+// Takes each node that isn't bound to be the hub. All that's inside a bound node has to be bound.
+fn Layout.pieces(self, is_bound: [Bool]) -> List<Piece> {
+  var joined = UnionFind.new(), pieces = Map<Size, Piece>()
+  for Link { from, to, .. } in @links {
+    if is_bound[from] and is_bound[to] { _ = joined.union(from, to) }
+  }
+
+  for edge, Link { from, to, .. } in @links {
+    node = if is_bound[from] { from } else { to }
+    if not is_bound[node] { continue }
+    edit piece = pieces.get_or_insert(joined.find(node), Piece { quotas: [], shares: [] })
+    if edge < @hub { piece.quotas.push(edge) } else { piece.shares.push(edge) }
+  }
+
+  pieces.values()
+}
+
+// Makes a network of just this piece, which is laid out as the whole is.
+pub fn Layout.flow_of(self, piece: Piece) -> Flow {
+  links = (piece.quotas + piece.shares).map(edge => {
+    link = @links[edge]
+    Link { ..link, from: piece.node_for(link.from), to: piece.node_for(link.to) }
+  })
+
+  Flow(piece.quotas.size + 1, links)
+}
+
+fn Piece.node_for(self, node: Size) -> Size {
+  at = @quotas.partition_point(quota => quota < node)
+  if @quotas.get(at) == node { at } else { @quotas.size }
+}
+
+// Evens out the network a piece at a time. It has to be able to balance.
+pub fn Layout.even_out(self) -> List<EvenPiece> { @unlinked_pieces().map(piece => @evened(piece)) }
+
+fn Layout.evened(self, take piece: Piece) -> EvenPiece {
+  var flow = @flow_of(piece)
+  fineness = evening.even_out(edit flow) else panic("each piece can balance if the whole can")
+  EvenPiece { piece, flow, fineness }
+}
+
+// Returns the least fineness that's a multiple of each piece's.
+pub fn common_fineness(pieces: [EvenPiece]) -> Nat {
+  var common = Nat.from_u64(1)
+  for EvenPiece { fineness, .. } in pieces {
+    common = common.mul(evening.quotient(fineness, fineness.gcd(common)))
+  }
+
+  common
+}

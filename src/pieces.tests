@@ -1,0 +1,94 @@
+import random { Rng }
+import ./flow { Bounds }
+import ./fraction { reduced }
+
+fn bounds(least: Int?, most: Int?) -> Bounds {
+  Bounds { least: least.map(Integer.from_int), most: most.map(Integer.from_int) }
+}
+
+fn quota(from: Size, to: Size, least: Int? = none, most: Int? = none) -> Link {
+  Link { from, to, bounds: bounds(least, most), is_capped: false }
+}
+
+fn share(from: Size, to: Size, least: Int = -99, most: Int = 99) -> Link {
+  Link { from, to, bounds: bounds(least, most), is_capped: true }
+}
+
+// Rows 0 and 1 each have to rise by 2. Each has a share of column 2, and one of a free column.
+fn two_rows(column: Link) -> Layout {
+  shares = [share(0, 2), share(0, 3), share(1, 2), share(1, 3)]
+  Layout(3, [quota(3, 0, 2, 2), quota(3, 1, 2, 2), column] + shares)
+}
+
+const apart: List<Piece> = [
+  Piece { quotas: [0], shares: [3, 4] },
+  Piece { quotas: [1], shares: [5, 6] },
+]
+
+const together: List<Piece> = [Piece { quotas: [0, 1, 2], shares: [3, 4, 5, 6] }]
+
+test "a quota only links its shares if it has a limit" {
+  expect two_rows(quota(2, 3)).unlinked_pieces() == apart
+  expect two_rows(each(quota(2, 3, most: 50), quota(2, 3, least: -50))).unlinked_pieces()
+    == together
+}
+
+test "a quota is in the piece of one around it, even if it has no limit" {
+  layout = Layout(2, [quota(1, 0), quota(2, 1, 1), share(0, 2), share(2, 2)])
+  expect layout.unlinked_pieces() == [Piece { quotas: [0, 1], shares: [2] }]
+}
+
+// The bounds are set around some amounts that balance, so they can be kept. Some are tight, and
+// others have plenty of room.
+fn random_layout(edit rng: Rng) -> Layout {
+  (rows, columns) = (rng.between(1, 12), rng.between(1, 12))
+  hub = rows + columns
+  outers = List<Size>.filled_by(hub, node => {
+    end = if node < rows { rows } else { hub }
+    if node + 1 < end and rng.below(4) == 0 { rng.between(node + 1, end - 1) } else { hub }
+  })
+
+  var shares = List<Link>(), totals = List.filled(hub + 1, 0)
+  for _ in 0..rng.below(40) {
+    from = if rng.below(6) == 0 { hub } else { rng.below(rows) }
+    to = if rng.below(6) == 0 { hub } else { rows + rng.below(columns) }
+    amount = rng.between(-2, 5)
+    shares.push(share(from, to, min(amount, -1) - rng.below(4), max(amount, 1) + rng.below(4)))
+    totals[from] += amount
+    totals[to] += amount
+  }
+
+  var links = List<Link>()
+  for node, outer in outers {
+    totals[outer] += totals[node]
+    least = if rng.below(2) == 0 { some(totals[node] - rng.below(1 << rng.below(5))) } else { none }
+    most = if rng.below(2) == 0 { some(totals[node] + rng.below(1 << rng.below(5))) } else { none }
+    (from, to) = if node < rows { (outer, node) } else { (node, outer) }
+    links.push(quota(from, to, least, most))
+  }
+
+  Layout(hub, links + shares)
+}
+
+fn written(amount: Integer, fineness: Nat) -> Text {
+  (if amount.negative { "-" } else { "" }) + "{reduced(amount.magnitude, fineness)}"
+}
+
+test "the pieces even out just as the whole network does" (seed: Int) {
+  var rng = random.new(seed)
+  for _ in 0..10 {
+    layout = random_layout(edit rng)
+    var whole = Flow(layout.hub + 1, copy layout.links)
+    whole_fineness = evening.even_out(edit whole) else panic("these bounds can be kept")
+
+    var found = List<Text>.filled(layout.links.size, "0")
+    for EvenPiece { piece, flow, fineness } in layout.even_out() {
+      for at, edge in piece.shares {
+        found[edge] = written(flow.amounts[piece.quotas.size + at], fineness)
+      }
+    }
+
+    expect found[layout.hub..]
+      == whole.amounts[layout.hub..].map(each => written(each, whole_fineness))
+  }
+}
