@@ -3,11 +3,15 @@
 // A quota that limits nothing, and is inside none that does, passes on whatever it's given. So its
 // node may as well be the hub. And the hub is in balance once every other node is, so nodes that
 // only the hub joins have no effect on each other.
+//
+// A limit that has room to spare can be left out in the same way. If the most even amounts without
+// it turn out to keep it, they're the most even with it too. If they don't, it's put back.
 
 import big { Integer, Nat }
 import graph { Graph, UnionFind }
 import ./evening
-import ./flow { Flow, Link }
+import ./flow { Bounds, Flow, Link }
+import ./strain
 
 // Each quota's link and node have its position. The hub's node comes after them, as do the shares'
 // links.
@@ -38,14 +42,7 @@ fn outer_of(node: Size, links: [Link]) -> Size {
 
 // Returns the pieces that no limit links. A share that's in none of them has no reason to change.
 pub fn Layout.unlinked_pieces(self) -> List<Piece> {
-  var is_bound = List.filled(@hub + 1, false)
-  for node in @outermost_first {
-    bounds = @links[node].bounds
-    is_bound[node] =
-      bounds.least is not none or bounds.most is not none or is_bound[outer_of(node, @links)]
-  }
-
-  @pieces(is_bound)
+  @pieces(@least_rooms(@rooms()).map(room => room is not none))
 }
 
 // Takes each node that isn't bound to be the hub. All that's inside a bound node has to be bound.
@@ -81,7 +78,68 @@ fn Piece.node_for(self, node: Size) -> Size {
 }
 
 // Evens out the network a piece at a time. It has to be able to balance.
-pub fn Layout.even_out(self) -> List<EvenPiece> { @unlinked_pieces().map(piece => @evened(piece)) }
+pub fn Layout.even_out(self) -> List<EvenPiece> {
+  var rooms = @rooms(), known = Map<Piece, EvenPiece>()
+  loop {
+    is_bound = strain.reached(@links, rooms, @least_rooms(rooms))
+    evened = @pieces(is_bound).map(piece => known.swap_remove(piece) else @evened(piece))
+    broken = @broken_by(evened)
+    if broken.is_empty() { return evened }
+
+    for node in broken {
+      if is_bound[node] { panic("a piece keeps its own quotas") }
+      rooms[node] = Integer.from_int(0)
+    }
+
+    known.clear()
+    for each in take evened { known[each.piece] = each }
+  }
+}
+
+// Returns how far each quota is from its nearer limit, which is negative if it misses that limit.
+fn Layout.rooms(self) -> List<Integer?> {
+  @links[..@hub].map(link => lesser(link.bounds.most, link.bounds.least.map(least => least.neg())))
+}
+
+fn lesser(a: Integer?, b: Integer?) -> Integer? {
+  if a is some(first) and b is some(second) and second.compare(first) < 0 { b } else { a else b }
+}
+
+// Returns the least room that each node or one around it has. The hub has no end of it.
+fn Layout.least_rooms(self, rooms: [Integer?]) -> List<Integer?> {
+  var least = List<Integer?>.filled(@hub + 1, none)
+  for node in @outermost_first {
+    least[node] = lesser(rooms[node], least[outer_of(node, @links)])
+  }
+
+  least
+}
+
+// Returns the quotas whose bounds these pieces break between them.
+fn Layout.broken_by(self, evened: [EvenPiece]) -> List<Size> {
+  common = common_fineness(evened)
+  var totals = List.filled(@hub + 1, Integer.from_int(0)), broken = List<Size>()
+  for EvenPiece { piece, flow, fineness } in evened {
+    factor = evening.quotient(common, fineness).to_integer()
+    for at, amount in flow.amounts[piece.quotas.size..] {
+      Link { from, to, .. } = @links[piece.shares[at]]
+      change = amount.mul(factor)
+      for node in [from, to] { totals[node] = totals[node].add(change) }
+    }
+  }
+
+  unit = common.to_integer()
+  for node in reverse @outermost_first {
+    outer = outer_of(node, @links)
+    totals[outer] = totals[outer].add(totals[node])
+    Bounds { least, most } = @links[node].bounds
+    is_under = least is some(bound) and totals[node].compare(bound.mul(unit)) < 0
+    is_over = most is some(bound) and totals[node].compare(bound.mul(unit)) > 0
+    if is_under or is_over { broken.push(node) }
+  }
+
+  broken
+}
 
 fn Layout.evened(self, take piece: Piece) -> EvenPiece {
   var flow = @flow_of(piece)

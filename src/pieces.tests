@@ -38,10 +38,27 @@ test "a quota is in the piece of one around it, even if it has no limit" {
   expect layout.unlinked_pieces() == [Piece { quotas: [0, 1], shares: [2] }]
 }
 
+fn evened_pieces(layout: Layout) -> List<Piece> { layout.even_out().map(each => each.piece) }
+
+test "a limit with room to spare links nothing" {
+  expect evened_pieces(two_rows(quota(2, 3, -3, 3))) == apart
+  expect evened_pieces(two_rows(quota(2, 3, most: 1))) == together
+}
+
+// Each of five rows has to rise by 2, and would put 1 of that in column 5.
+test "a limit is put back if the pieces break it between them" {
+  (most, piece_count) = each((5, 5), (4, 1))
+  rows = List.filled_by(5, row => quota(6, row, 2, 2))
+  shares = List.filled_by(10, at => share(at / 2, 5 + at % 2))
+  expect Layout(6, rows + [quota(5, 6, most: most)] + shares).even_out().size == piece_count
+}
+
 // The bounds are set around some amounts that balance, so they can be kept. Some are tight, and
-// others have plenty of room.
-fn random_layout(edit rng: Rng) -> Layout {
-  (rows, columns) = (rng.between(1, 12), rng.between(1, 12))
+// others have plenty of room. In a crowded layout, many rows have to rise, and a few columns have
+// only upper limits, so it takes several rows to break one.
+fn random_layout(edit rng: Rng, is_crowded: Bool) -> Layout {
+  rows = rng.between(1, if is_crowded { 40 } else { 12 })
+  columns = rng.between(1, if is_crowded { 5 } else { 12 })
   hub = rows + columns
   outers = List<Size>.filled_by(hub, node => {
     end = if node < rows { rows } else { hub }
@@ -49,7 +66,7 @@ fn random_layout(edit rng: Rng) -> Layout {
   })
 
   var shares = List<Link>(), totals = List.filled(hub + 1, 0)
-  for _ in 0..rng.below(40) {
+  for _ in 0..rng.below(rows * 3) + columns {
     from = if rng.below(6) == 0 { hub } else { rng.below(rows) }
     to = if rng.below(6) == 0 { hub } else { rows + rng.below(columns) }
     amount = rng.between(-2, 5)
@@ -61,8 +78,10 @@ fn random_layout(edit rng: Rng) -> Layout {
   var links = List<Link>()
   for node, outer in outers {
     totals[outer] += totals[node]
-    least = if rng.below(2) == 0 { some(totals[node] - rng.below(1 << rng.below(5))) } else { none }
-    most = if rng.below(2) == 0 { some(totals[node] + rng.below(1 << rng.below(5))) } else { none }
+    has_least = if is_crowded { outer == hub and node < rows } else { rng.below(2) == 0 }
+    has_most = is_crowded or rng.below(2) == 0
+    least = if has_least { some(totals[node] - rng.below(1 << rng.below(4))) } else { none }
+    most = if has_most { some(totals[node] + rng.below(1 << rng.below(4))) } else { none }
     (from, to) = if node < rows { (outer, node) } else { (node, outer) }
     links.push(quota(from, to, least, most))
   }
@@ -77,7 +96,7 @@ fn written(amount: Integer, fineness: Nat) -> Text {
 test "the pieces even out just as the whole network does" (seed: Int) {
   var rng = random.new(seed)
   for _ in 0..10 {
-    layout = random_layout(edit rng)
+    layout = random_layout(edit rng, is_crowded: rng.below(2) == 0)
     var whole = Flow(layout.hub + 1, copy layout.links)
     whole_fineness = evening.even_out(edit whole) else panic("these bounds can be kept")
 
