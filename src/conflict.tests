@@ -1,4 +1,5 @@
 import big { Integer }
+import random
 
 fn link(from: Size, to: Size, least: Int, most: Int) -> Link {
   bounds = Bounds { least: Integer.from_int(least), most: Integer.from_int(most) }
@@ -27,4 +28,37 @@ test "of two conflicts, just one is blamed" {
 
 test "a capped link keeps its bounds, and is never blamed" {
   expect narrowed(2, [link(0, 1, 2, 5), Link { ..link(1, 0, 0, 1), is_capped: true }]) == [0]
+}
+
+// Each pupil needs a place at a school that has too few. The hub is node 0, and the school is
+// node 1.
+test "of many faults that are alike, just enough are blamed" {
+  (spare, places) = (each(0..40), each(0..5))
+  pupils = spare + places + 1
+  rows = List.filled_by(pupils, at => link(0, 2 + at, 1, 1))
+  shares = List.filled_by(pupils, at => Link { ..link(2 + at, 1, 0, 1), is_capped: true })
+  expect narrowed(2 + pupils, rows + [link(1, 0, 0, places)] + shares)
+    == List<Size>.filled_by(places + 2, at => spare + at)
+}
+
+test "the links that are kept conflict, and none of them is spare" (seed: Int) {
+  var rng = random.new(seed)
+  node_count = rng.between(2, 12)
+  links = List.filled_by(rng.below(40), _ => {
+    least = rng.between(-2, 1)
+    link(rng.below(node_count), rng.below(node_count), least, least + rng.below(3))
+  })
+
+  if can_balance(node_count, links, List<Size>.filled_by(links.size, at => at)) { return }
+  kept = narrowed(node_count, links)
+  expect kept.is_sorted() and not can_balance(node_count, links, kept)
+  for at in 0..kept.size {
+    expect can_balance(node_count, links, kept[..at] + kept[at + 1..])
+  }
+}
+
+fn can_balance(node_count: Size, links: [Link], kept: [Size]) -> Bool {
+  var flow = Flow(node_count, links.map(each => Link { ..each, bounds: Bounds {} }))
+  for edge in kept { flow.set_bounds(edge, links[edge].bounds) }
+  flow.balance(Nat.zero()) is none
 }
