@@ -51,6 +51,6 @@ fn free_suspects(edit flow: Flow, jam: Jam, start: Size, count: Int) -> List<(Si
 }
 
 // Only freeing a link into or out of the jam can clear it.
-fn is_suspect(link: Link, jam: Jam) -> Bool {
+pub fn is_suspect(link: Link, jam: Jam) -> Bool {
   not link.is_capped and jam.is_inside[link.from] != jam.is_inside[link.to]
 }

@@ -11,10 +11,10 @@ import ./evening { quotient }
 import ./evenness
 import ./fit_audit
 import ./fit_rules { is_best_fit, is_conflict, is_flaw, is_flawless }
-import ./flow { Bounds, Flow, Link }
+import ./flow { Bounds, Link }
 import ./fraction { Fraction, reduced }
 import ./nesting { Nesting }
-import ./pieces { EvenPiece, Layout, common_fineness }
+import ./pieces { EvenPiece, Layout, Piece, common_fineness }
 import ./promises { Promises }
 import ./quota { Group, Quota, Side }
 import ./refusal { FitRefusal, Refusal }
@@ -66,11 +66,8 @@ pub fn best_fit(
   layout = Layout(quotas.size, links)
 
   // This comes first, so that a refusal doesn't wait for other pieces to be evened out.
-  for piece in layout.unlinked_pieces() {
-    var flow = layout.flow_of(piece)
-    if flow.balance(promises.denominator) is not none {
-      fail FitRefusal.no_fit(conflict_in(copy layout.links, shares, quotas, promises.denominator))
-    }
+  if layout.jammed_piece(promises.denominator) is some(piece) {
+    fail FitRefusal.no_fit(conflict_in(layout, piece, shares, quotas, promises.denominator))
   }
 
   evened = layout.even_out()
@@ -98,14 +95,22 @@ fn weights_at(evened: EvenPiece, cap: Nat, fineness: Nat) -> List<Int> {
   )
 }
 
-// Names some quotas that no fit can keep together. No share changes by more than `one`.
-fn conflict_in(take links: List<Link>, shares: [Share], quotas: [Quota], one: Nat) -> List<Int> {
+// Names some of the piece's quotas that no fit can keep together. No share changes by more than
+// `one`.
+fn conflict_in(
+  layout: Layout,
+  piece: Piece,
+  shares: [Share],
+  quotas: [Quota],
+  one: Nat,
+) -> List<Int> {
   claim is_conflict(result, shares, quotas)
 
-  var flow = Flow(quotas.size + 1, links)
-  named = conflict.narrow(edit flow, one).map(at => Int(at))
+  var flow = layout.flow_of(piece)
+  kept = conflict.narrow(edit flow, one)
+  named = kept.map(at => Int(piece.quotas[at]))
   is_inside = flow.balance(one)?.is_inside else panic("the quotas that are named still conflict")
-  weights = named.map(at => Int(is_inside[flow.links[at].from]) - Int(is_inside[flow.links[at].to]))
+  weights = kept.map(at => Int(is_inside[flow.links[at].from]) - Int(is_inside[flow.links[at].to]))
   if not fit_audit.rules_out_fits(weights, shares, named.map(at => quotas[at])) {
     panic("there may be a fit after all")
   }

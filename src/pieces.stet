@@ -9,6 +9,7 @@
 
 import big { Integer, Nat }
 import graph { Graph, UnionFind }
+import ./conflict { is_suspect }
 import ./evening
 import ./flow { Bounds, Flow, Link }
 import ./strain
@@ -41,7 +42,7 @@ fn outer_of(node: Size, links: [Link]) -> Size {
 }
 
 // Returns the pieces that no limit links. A share that's in none of them has no reason to change.
-pub fn Layout.unlinked_pieces(self) -> List<Piece> {
+fn Layout.unlinked_pieces(self) -> List<Piece> {
   @pieces(@least_rooms(@rooms()).map(room => room is not none))
 }
 
@@ -75,6 +76,18 @@ pub fn Layout.flow_of(self, piece: Piece) -> Flow {
 fn Piece.node_for(self, node: Size) -> Size {
   at = @quotas.partition_point(quota => quota < node)
   if @quotas.get(at) == node { at } else { @quotas.size }
+}
+
+// Returns a piece that can't balance under this cap, if there is one. Naming a conflict takes a
+// pass for each quota in it, so this is the piece that has the fewest suspects.
+pub fn Layout.jammed_piece(self, cap: Nat) -> Piece? {
+  jammed = @unlinked_pieces().filter_map(piece => {
+    var flow = @flow_of(piece)
+    jam = try flow.balance(cap)
+    (flow.links.count(link => is_suspect(link, jam)), piece)
+  })
+
+  jammed.min_by(((suspects, _)) => suspects)?.1
 }
 
 // Evens out the network a piece at a time. It has to be able to balance.

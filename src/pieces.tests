@@ -38,6 +38,16 @@ test "a quota is in the piece of one around it, even if it has no limit" {
   expect layout.unlinked_pieces() == [Piece { quotas: [0, 1], shares: [2] }]
 }
 
+// Rows 0 and 1 can't both rise, since their column is full. Row 3 has no shares to raise.
+test "of the pieces that can't balance, the one with the fewest suspects is chosen" {
+  crowded = [quota(4, 0, 1), quota(4, 1, 1), quota(2, 4, most: 1)]
+  shares = [share(0, 2), share(1, 2)]
+  cap = Nat.from_u64(99)
+  expect Layout(4, crowded + [quota(4, 3, 1)] + shares).jammed_piece(cap)?.quotas == [3]
+  expect Layout(4, crowded + [quota(4, 3, 0)] + shares).jammed_piece(cap)?.quotas == [0, 1, 2]
+  expect two_rows(quota(2, 3, 0, 0)).jammed_piece(cap) is none
+}
+
 fn evened_pieces(layout: Layout) -> List<Piece> { layout.even_out().map(each => each.piece) }
 
 test "a limit with room to spare links nothing" {
