@@ -154,16 +154,27 @@ fn Standing.scope(self, positions: [Size], given: [Share], quotas: [Quota]) -> S
   }
 
   var movable = Set<Size>()
-  for index in positions {
-    for part in quotas[index].group.parts() {
-      movable.extend(@movable.get(part) else panic("each quota's parts are listed"))
+  for done, index in positions {
+    invariant every earlier in positions[..done] {
+      earlier < quotas.size and @is_gathered(movable, parts_in(quotas[earlier].group))
     }
+
+    @gather(edit movable, quotas[index].group.parts())
   }
 
   Scope {
     quotas: positions.map(index => quotas[index]),
     totals: positions.map(index => @totals[index]),
     movable: movable.keys(),
+  }
+}
+
+fn Standing.gather(self, edit found: Set<Size>, parts: [Part]) {
+  claim @is_gathered(found, parts)
+  claim every at in old found { found.has(at) }
+
+  for part in parts {
+    found.extend(@movable.get(part) else panic("each quota's parts are listed"))
   }
 }
 
@@ -262,6 +273,12 @@ spec fn Standing.describes(
     and (every at, ends in @shares { ends.are_of_share(at, fitted, given, one) })
     and (every index, ends in @totals { ends.are_of_total(quotas[index], fitted, one) })
     and lists_movable(@movable, @shares, given)
+}
+
+spec fn Standing.is_gathered(self, found: Set<Size>, parts: [Part]) -> Bool {
+  every part in parts {
+    @movable.get(part) is some(positions) and every at in positions { found.has(at) }
+  }
 }
 
 spec fn Standing.has_scope(self, scope: Scope, given: [Share], quotas: [Quota]) -> Bool {
