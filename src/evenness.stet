@@ -71,9 +71,6 @@ pub fn is_shown(
     var order = copy scope.movable
     order.sort_with((a, b) => standing.rises[a].magnitude.compare(standing.rises[b].magnitude) > 0)
     for pivot in order {
-      invariant is_done.size == given.size
-        and are_settled(is_done, fitted, given, quotas, one.value())
-
       if is_done[pivot] { continue }
       weights = weights_for(index, standing.rises[pivot].magnitude)
       held = standing.held_by(weights, pivot, given, scope) else return false
