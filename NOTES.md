@@ -1,7 +1,9 @@
 # Notes
 
 ## Open questions about the spec
-None.
+- **Should rule 13 also hold for parts whose denominators are unrelated?** It doesn't today. A fit
+  ends by making an ordinary table, which counts every share over one common denominator, so it has
+  the cost that README.md gives for those. Shares that are written as decimals don't have it.
 
 ## Rules that must always hold
 1. On average I get exactly the share that I was promised, in a listed lottery and in a draw, with
@@ -21,6 +23,9 @@ None.
 11. Anyone with the same table, number of sides and rolls gets the same draw, in later versions too.
 12. A draw never asks for a roll once its result is settled, and never uses a roll that the die
     doesn't have.
+13. Parts of a table that no limit links take about as long to fit together as one by one. So do
+    those that are only linked by limits with plenty of room to spare.
+14. Faults that a refusal doesn't name don't make me wait much longer for it.
 
 ## Other rules
 - The order of the quotas is part of a table for a draw. It may change which assignment some bits
