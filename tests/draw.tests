@@ -1,4 +1,4 @@
-import lottery { Award, Fraction, Share, Table }
+import lottery { Award, Fraction, Quota, Share, Table }
 import random
 import ./helpers { draw_with_seed, rows_of }
 import ./model { Example }
@@ -80,4 +80,27 @@ test "the same bits give the same draw" {
   })
 
   expect drawn.awards.map(award => award.item) == [1, 2, 0]
+}
+
+// Draws from these bits, expects the draw to read them all, and returns who gets something.
+fn winners(table: Table, bits: Str) -> List<Int> {
+  var used = 0
+  drawn = table.draw(() => {
+    used += 1
+    bits[used - 1] == '1'
+  })
+
+  expect used == bits.size
+  expect drawn.awards.all(award => award.item == award.claimant and award.count == 1)
+  drawn.awards.map(award => award.claimant)
+}
+
+test "halves of different items are drawn apart, unless a quota covers both" {
+  rows = rows_of(["1/2 0", "0 1/2"])
+  apart = Table.from_rows(rows)
+  expect winners(apart, "00").is_empty() and winners(apart, "11") == [0, 1]
+  expect winners(apart, "01") == [0] and winners(apart, "10") == [1]
+
+  together = Table.from_rows(rows, [Quota { group: :claimants([0, 1]) }])
+  expect winners(together, "0") == [1] and winners(together, "1") == [0]
 }
