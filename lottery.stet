@@ -3,23 +3,23 @@
 pub module
 
 import ./src/assignment
-import ./src/audit
-import ./src/coin { bits_read }
-import ./src/die { Die, are_rolls_of, bits_of, is_last_needed, rolls_read }
-import ./src/fit_rules
-import ./src/fitting
+import ./src/draw/coin { bits_read }
+import ./src/draw/die { Die, are_rolls_of, bits_of, is_last_needed, rolls_read }
+import ./src/draw/network { Network }
+import ./src/draw/outcome_audit
+import ./src/draw/rounding
+import ./src/draw/timeline
+import ./src/draw/wiring
+import ./src/fit/fitting
 import ./src/fraction
-import ./src/network { Network }
 import ./src/promises { Promises }
 import ./src/quota
-import ./src/reasons
 import ./src/refusal
-import ./src/rounding
-import ./src/rules
 import ./src/share { Part }
-import ./src/timeline
+import ./src/spec/fit_spec
+import ./src/spec/refusal_spec
+import ./src/spec/table_spec
 import ./src/validation
-import ./src/wiring
 
 pub type Assignment = assignment.Assignment
 pub type Award = assignment.Award
@@ -35,7 +35,7 @@ pub type Share = share.Share
 
 // Shares and quotas that have been accepted, and are ready for any number of draws.
 pub type Table { promises: Promises, network: Network }
-  claim rules.are_in_order(@promises.shares)
+  claim table_spec.are_in_order(@promises.shares)
   claim wiring.carries(@network, @promises, @promises.parts.size)
 
 // Makes a table from shares in any order. A cell that has none is promised nothing.
@@ -47,19 +47,21 @@ pub fn Table.new(
 ) -> Table fails Refusal {
   spec given = validation.Shape { claimant_count, item_count }
   claim if succeeds { is_permutation(result.promises.shares, shares) }
-  claim if succeeds and rules.are_in_order(shares) { result.promises.shares == shares }
+  claim if succeeds and table_spec.are_in_order(shares) { result.promises.shares == shares }
   claim if succeeds {
-    result.promises.quotas == quotas and rules.are_nested(quotas)
+    result.promises.quotas == quotas and table_spec.are_nested(quotas)
   }
 
-  claim if fails Refusal.overlapping_quotas(first, second) { rules.clash_at(quotas, first, second) }
+  claim if fails Refusal.overlapping_quotas(first, second) {
+    table_spec.clash_at(quotas, first, second)
+  }
 
   // A table is refused just when there's a reason, and the reason that's given is true.
   claim if succeeds {
-    reasons.is_acceptable(given, shares, quotas, result.promises.denominator.value())
+    refusal_spec.is_acceptable(given, shares, quotas, result.promises.denominator.value())
   }
 
-  claim if fails Refusal(refusal) { reasons.applies(refusal, given, shares, quotas) }
+  claim if fails Refusal(refusal) { refusal_spec.applies(refusal, given, shares, quotas) }
 
   ordered = share.in_order(shares)
   shape = validation.Shape { claimant_count, item_count }
@@ -67,7 +69,7 @@ pub fn Table.new(
   shape.check_quotas(quotas)
   nesting = validation.nest_groups(quotas)
 
-  proof reasons.breaches_ignore_order(ordered, shares, quotas)
+  proof refusal_spec.breaches_ignore_order(ordered, shares, quotas)
   promises = Promises.of(ordered, quotas)
   Table { network: wiring.network_for(promises, quotas, nesting), promises }
 }
@@ -78,7 +80,7 @@ pub fn Table.from_rows(rows: [List<Fraction>], quotas: [Quota] = []) -> Table fa
 
   // The table holds just the rows and the quotas that were given.
   claim if succeeds {
-    rules.lists_cells(result.promises.shares, rows) and result.promises.quotas == quotas
+    table_spec.lists_cells(result.promises.shares, rows) and result.promises.quotas == quotas
   }
 
   claim if succeeds {
@@ -86,7 +88,7 @@ pub fn Table.from_rows(rows: [List<Fraction>], quotas: [Quota] = []) -> Table fa
   }
 
   claim if succeeds {
-    reasons.is_acceptable(
+    refusal_spec.is_acceptable(
       given,
       result.promises.shares,
       quotas,
@@ -94,7 +96,7 @@ pub fn Table.from_rows(rows: [List<Fraction>], quotas: [Quota] = []) -> Table fa
     )
   }
 
-  claim if fails Refusal(refusal) { reasons.applies_to_rows(refusal, rows, given, quotas) }
+  claim if fails Refusal(refusal) { refusal_spec.applies_to_rows(refusal, rows, given, quotas) }
 
   Table.new(rows.size, width_of(rows), cells_of(rows), quotas)
 }
@@ -126,9 +128,9 @@ pub fn Fit.new(
   claim if succeeds { result.is_for(given, quotas, tolerance) }
 
   // The reason that's given is true, and the ordinary reasons come first.
-  claim if fails FitRefusal(refusal) { fit_rules.misfit_applies(refusal, given, quotas, tolerance) }
-  claim if fails Refusal(refusal) { fit_rules.flaw_applies(refusal, sizes, given, quotas) }
-  claim fails Refusal(_) or fit_rules.is_flawless(sizes, given, quotas)
+  claim if fails FitRefusal(refusal) { fit_spec.misfit_applies(refusal, given, quotas, tolerance) }
+  claim if fails Refusal(refusal) { fit_spec.flaw_applies(refusal, sizes, given, quotas) }
+  claim fails Refusal(_) or fit_spec.is_flawless(sizes, given, quotas)
 
   ordered = share.in_order(shares)
   shape = validation.Shape { claimant_count, item_count }
@@ -153,13 +155,13 @@ pub fn Fit.from_rows(rows: [List<Fraction>], quotas: [Quota], tolerance: Fractio
   }
 
   claim fails Refusal.uneven_row(_) or any given: List<Share> {
-    rules.lists_cells(given, rows)
+    table_spec.lists_cells(given, rows)
       and (if succeeds { result.is_for(given, quotas, tolerance) })
       and (if fails FitRefusal(refusal) {
-        fit_rules.misfit_applies(refusal, given, quotas, tolerance)
+        fit_spec.misfit_applies(refusal, given, quotas, tolerance)
       })
-      and (if fails Refusal(refusal) { fit_rules.flaw_applies(refusal, shape, given, quotas) })
-      and (fails Refusal(_) or fit_rules.is_flawless(shape, given, quotas))
+      and (if fails Refusal(refusal) { fit_spec.flaw_applies(refusal, shape, given, quotas) })
+      and (fails Refusal(_) or fit_spec.is_flawless(shape, given, quotas))
   }
 
   Fit.new(rows.size, width_of(rows), cells_of(rows), quotas, tolerance)
@@ -172,12 +174,12 @@ fn width_of(rows: [List<Fraction>]) -> Size fails Refusal {
 }
 
 fn cells_of(rows: [List<Fraction>]) -> List<Share> {
-  claim rules.lists_cells(result, rows)
+  claim table_spec.lists_cells(result, rows)
 
   var shares = List<Share>()
   for claimant, row in rows {
     for item, amount in row {
-      invariant rules.lists_cells(shares, rows[..claimant] + [row[..item]])
+      invariant table_spec.lists_cells(shares, rows[..claimant] + [row[..item]])
 
       shares.push(Share { claimant, item, amount })
     }
@@ -243,7 +245,7 @@ pub fn Table.draw_with_dice<E>(self, sides: Int, next_roll: fn() -> Int fails E)
 // shares' common denominator. It needn't be the lottery that `draw` follows.
 pub fn Table.outcomes(self) -> List<Outcome> {
   claim every outcome in result { @allows(outcome.assignment) }
-  claim rules.is_lottery_for(result, @promises.shares, @promises.denominator.value())
+  claim table_spec.is_lottery_for(result, @promises.shares, @promises.denominator.value())
 
   var outcomes = List<Outcome>()
   timeline.split(@network, (is_up, weight) => {
@@ -251,7 +253,10 @@ pub fn Table.outcomes(self) -> List<Outcome> {
     outcomes.push(Outcome { chance, assignment: @assignment(is_up) })
   })
 
-  if not audit.averages_to_shares(outcomes, @promises) { panic("the lottery isn't the table") }
+  if not outcome_audit.averages_to_shares(outcomes, @promises) {
+    panic("the lottery isn't the table")
+  }
+
   outcomes
 }
 
@@ -260,16 +265,18 @@ fn Table.assignment(self, is_up: [Bool]) -> Assignment {
   claim @allows(result)
   claim every part: Part {
     if part is :cell(_, _) {
-      rules.awarded(result.awards, part) == @count_for(is_up, part, @promises.parts.size)
+      table_spec.awarded(result.awards, part) == @count_for(is_up, part, @promises.parts.size)
     }
   }
 
   var awards = List<Award>(), edge = 0
   for part, total in @promises.parts {
     invariant edge + _rest.size() == @promises.parts.size
-    invariant rules.are_well_formed(awards)
+    invariant table_spec.are_well_formed(awards)
     invariant every cell: Part {
-      if cell is :cell(_, _) { rules.awarded(awards, cell) == @count_for(is_up, cell, edge) }
+      if cell is :cell(_, _) {
+        table_spec.awarded(awards, cell) == @count_for(is_up, cell, edge)
+      }
     }
 
     invariant every award in awards {
@@ -281,25 +288,33 @@ fn Table.assignment(self, is_up: [Bool]) -> Assignment {
     edge += 1
   }
 
-  if not audit.keeps_totals(awards, @promises) { panic("the rounding broke a promised total") }
+  if not outcome_audit.keeps_totals(awards, @promises) {
+    panic("the rounding broke a promised total")
+  }
+
   Assignment { awards }
 }
 
 // Whether every total is rounded up or down, and every quota's limits are kept. The awards also
 // have to be in order, with at most one for a cell, and counts of at least 1.
 pub spec fn Table.allows(self, drawn: Assignment) -> Bool {
-  rules.is_rounding(drawn.awards, @promises.shares, @promises.quotas, @promises.denominator.value())
-    and rules.keeps_limits(drawn.awards, @promises.quotas)
-    and rules.are_well_formed(drawn.awards)
+  table_spec.is_rounding(
+    drawn.awards,
+    @promises.shares,
+    @promises.quotas,
+    @promises.denominator.value(),
+  )
+    and table_spec.keeps_limits(drawn.awards, @promises.quotas)
+    and table_spec.are_well_formed(drawn.awards)
 }
 
 // The table is an ordinary one of the fitted shares, the best fit of these, within the tolerance.
 pub spec fn Fit.is_for(self, given: [Share], quotas: [Quota], tolerance: Fraction) -> Bool {
-  rules.are_in_order(given)
+  table_spec.are_in_order(given)
     and @table.promises.shares == @shares
     and @table.promises.quotas == quotas
-    and fit_rules.is_best_fit(@largest_change, @shares, given, quotas)
-    and fit_rules.is_at_most(@largest_change, tolerance)
+    and fit_spec.is_best_fit(@largest_change, @shares, given, quotas)
+    and fit_spec.is_at_most(@largest_change, tolerance)
 }
 
 // What this part gets from the first edges, if they're rounded as `is_up` says.
@@ -314,7 +329,7 @@ spec fn Table.count_for(self, is_up: [Bool], part: Part, edge_count: Int) -> Int
 internal spec fn Table.denominator(self) -> Int { @promises.denominator.value() }
 
 internal spec fn Table.promised(self, claimant: Int, item: Int) -> Int {
-  rules.promised(@promises.shares, :cell(claimant, item), @denominator())
+  table_spec.promised(@promises.shares, :cell(claimant, item), @denominator())
 }
 
 // The cell's mean, given that a draw's bits begin with these.
@@ -328,7 +343,7 @@ internal spec fn Table.is_drawn_by(self, drawn: Assignment, bits: [Bool]) -> Boo
   every claimant: Int {
     every item: Int {
       @mean_given(bits, claimant, item)
-        == rules.awarded(drawn.awards, :cell(claimant, item)) * @denominator()
+        == table_spec.awarded(drawn.awards, :cell(claimant, item)) * @denominator()
     }
   }
 }

@@ -1,6 +1,6 @@
 import big { Nat }
-import ./src/coin { Coin }
-import ./src/rounding { Rounding }
+import ./src/draw/coin { Coin }
+import ./src/draw/rounding { Rounding }
 import ./tests/helpers { draw_with_seed }
 import ./tests/model { Example }
 

@@ -2,14 +2,14 @@
 
 import big { Nat }
 import ./lottery { Assignment, Fit, Fraction, Quota, Share, Table }
-import ./src/coin { bits_read }
-import ./src/die { digits_name_one_number, number_of, stands_for, width_of }
-import ./src/fit_laws { awards_stay_near, highest, lowest, most_even_fits_agree }
-import ./src/fit_rules { is_fit, is_most_even, units_of }
-import ./src/network { Arc, Slack }
-import ./src/reasons { is_common_denominator }
-import ./src/rules { awarded }
-import ./src/shift { Shift }
+import ./src/draw/coin { bits_read }
+import ./src/draw/die { digits_name_one_number, number_of, stands_for, width_of }
+import ./src/draw/network { Arc, Slack }
+import ./src/draw/shift { Shift }
+import ./src/spec/fit_lemmas { awards_stay_near, highest, lowest, most_even_fits_agree }
+import ./src/spec/fit_spec { is_fit, is_most_even, units_of }
+import ./src/spec/refusal_spec { is_common_denominator }
+import ./src/spec/table_spec { awarded }
 
 // The next two laws say that each cell's mean in a draw is exactly its share. `mean_given` gives
 // each string of bits an amount, and it doesn't matter to them how it does so.

@@ -1,7 +1,7 @@
 // A whole outcome: who gets how many of what.
 
 import ./fraction { Fraction }
-import ./rules { awarded }
+import ./spec/table_spec { awarded }
 
 pub data Award { claimant: Int, item: Int, count: Int }
 

@@ -1,8 +1,8 @@
 // Exact fractions of any size, for shares and chances.
 
 import big { Nat }
-import ./fit_rules { is_at_most }
-import ./rules { has_value, is_measured, units_in, written_terms }
+import ./spec/fit_spec { is_at_most }
+import ./spec/table_spec { has_value, is_measured, units_in, written_terms }
 
 // A fraction that's 0 or more. It's kept in lowest terms, so `==` compares values.
 pub type Fraction { pub readonly numerator: Nat, pub readonly denominator: Nat }

@@ -2,12 +2,12 @@
 
 import big { Nat }
 import ./quota { Quota }
-import ./reasons { breaks_quota, is_breach, is_breached, is_too_large, promised_to }
 import ./refusal { Refusal }
-import ./rules {
+import ./share { Part, Share }
+import ./spec/refusal_spec { breaks_quota, is_breach, is_breached, is_too_large, promised_to }
+import ./spec/table_spec {
   are_in_order, comes_before, covers, is_measured, is_within, parts_in, promised, promised_in,
 }
-import ./share { Part, Share }
 
 // Stands for `whole + remainder / denominator`, where the denominator is the table's.
 pub data Total { whole: Int, remainder: Nat } where whole >= 0

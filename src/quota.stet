@@ -1,7 +1,7 @@
 // Groups of cells whose totals an outcome has to respect.
 
-import ./rules { parts_in }
 import ./share { Part }
+import ./spec/table_spec { parts_in }
 
 // These are all the ways in which a set of cells can nest with the rows, or with the columns.
 pub type Group =

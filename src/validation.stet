@@ -2,10 +2,12 @@
 
 import ./nesting { Nesting, Overlap, crosses, nest }
 import ./quota { Group, Quota, Side }
-import ./reasons { is_quota_flaw, is_share_flaw, is_unknown }
 import ./refusal { Refusal }
-import ./rules { are_in_order, are_nested, clash, clash_at, is_on_claimants_side, parts_in }
 import ./share { Part, Share }
+import ./spec/refusal_spec { is_quota_flaw, is_share_flaw, is_unknown }
+import ./spec/table_spec {
+  are_in_order, are_nested, clash, clash_at, is_on_claimants_side, parts_in,
+}
 
 pub data Shape { claimant_count: Size, item_count: Size }
 

@@ -1,6 +1,6 @@
 import big { Integer }
+import ../fraction { reduced }
 import ./flow { Bounds, Link }
-import ./fraction { reduced }
 
 fn exactly(from: Size, to: Size, amount: Int) -> Link {
   bounds = Bounds { least: Integer.from_int(amount), most: Integer.from_int(amount) }

@@ -11,19 +11,19 @@
 part evenness_proof
 
 import big { Integer, Nat }
-import ./fit_audit { compare, rises_of, span, totals_of }
-import ./fit_rules {
-  ceiling, change, enlarges_a_change, floor, is_most_even, is_rival, is_settled, keeps, rise,
-  stays_near, units_of,
-}
-import ./proportion {
+import ../quota { Quota }
+import ../share { Part, Share }
+import ../spec/denominator_lemmas {
   compare_alike, measures, order_is_kept, rise_is_in_proportion, total_is_in_proportion,
   units_are_in_proportion,
 }
-import ./quota { Quota }
-import ./reasons { is_common_denominator, promised_to }
-import ./rules { covers, is_measured, parts_in }
-import ./share { Part, Share }
+import ../spec/fit_spec {
+  ceiling, change, enlarges_a_change, floor, is_most_even, is_rival, is_settled, keeps, rise,
+  stays_near, units_of,
+}
+import ../spec/refusal_spec { is_common_denominator, promised_to }
+import ../spec/table_spec { covers, is_measured, parts_in }
+import ./fit_audit { compare, rises_of, span, totals_of }
 import ./weights {
   Pulls, only_covered_cells_are_pulled, pull, pulled, pulled_shares, sums_agree, weighted_totals,
 }

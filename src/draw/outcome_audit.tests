@@ -1,7 +1,7 @@
-import ./assignment { Assignment }
-import ./fraction { Fraction }
-import ./quota { Quota }
-import ./share { Share }
+import ../assignment { Assignment }
+import ../fraction { Fraction }
+import ../quota { Quota }
+import ../share { Share }
 
 // Claimants 0 to 2 have half of items 0 and 1 each, and claimant 3 has all of item 2.
 fn example(quotas: [Quota] = []) -> Promises {

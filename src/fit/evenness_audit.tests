@@ -1,4 +1,4 @@
-import ./fraction { Fraction }
+import ../fraction { Fraction }
 
 // The shares are hundredths. Claimant 0 has items 0 and 1, and the next two have item 1.
 fn shares(amounts: [Int]) -> List<Share> {

@@ -1,6 +1,6 @@
 // Turns the rolls of a die into bits.
 
-import ./refusal { DiceRefusal }
+import ../refusal { DiceRefusal }
 
 // A die and its last roll, whose lowest `left` binary digits are still to be used.
 pub type Die {

@@ -1,13 +1,13 @@
 // Checks results against a table's promises, without the network that produced them.
 
 import big { Nat }
-import ./assignment { Award, Outcome }
-import ./promises { GroupTotal, Promises, Total, add_units, units_at }
-import ./rules {
+import ../assignment { Award, Outcome }
+import ../promises { GroupTotal, Promises, Total, add_units, units_at }
+import ../share { Part }
+import ../spec/table_spec {
   awarded, awarded_in, has_weight, is_lottery_for, is_rounded, is_rounding, keeps_limits, mean,
   parts_in, promised, promised_in, total_weight,
 }
-import ./share { Part }
 
 // Whether every cell, row, column and group gets its total rounded up or down.
 pub fn keeps_totals(awards: [Award], promises: Promises) -> Bool {

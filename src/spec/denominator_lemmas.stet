@@ -1,9 +1,9 @@
 // Shows that the choice of a common denominator makes no difference. Nothing here is compiled.
 
-import ./fit_rules { change, rise, units_of }
-import ./reasons { is_common_denominator }
-import ./rules { promised, promised_in }
-import ./share { Part, Share }
+import ../share { Part, Share }
+import ./fit_spec { change, rise, units_of }
+import ./refusal_spec { is_common_denominator }
+import ./table_spec { promised, promised_in }
 
 pub spec fn measures(one: Int, fitted: [Share], given: [Share]) -> Bool {
   is_common_denominator(one, fitted) and is_common_denominator(one, given)

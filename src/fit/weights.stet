@@ -4,11 +4,11 @@
 // of each total times its weight equals the sum of each share times its pull.
 
 import big { Nat }
-import ./fit_rules { ceiling, floor, has_no_fit, is_fit, keeps, stays_near }
-import ./quota { Quota }
-import ./reasons { promised_to }
-import ./rules { covers, parts_in, promised_in, units_in }
-import ./share { Part, Share }
+import ../quota { Quota }
+import ../share { Part, Share }
+import ../spec/fit_spec { ceiling, floor, has_no_fit, is_fit, keeps, stays_near }
+import ../spec/refusal_spec { promised_to }
+import ../spec/table_spec { covers, parts_in, promised_in, units_in }
 
 pub type Pulls {
   // The sum of the weights of the quotas that list each part.

@@ -1,6 +1,6 @@
-// Proves the argument at the top of evenness.stet. Nothing here is compiled.
+// Proves the argument at the top of evenness_audit.stet. Nothing here is compiled.
 
-part of evenness
+part of evenness_audit
 
 // What `Standing.is_held` says of the weights, in terms that suit any common denominator.
 spec fn holds(

@@ -9,8 +9,8 @@
 
 import big { Integer, Nat }
 import graph { Graph, UnionFind }
+import ./cap_search
 import ./conflict { is_suspect }
-import ./evening
 import ./flow { Bounds, Flow, Link }
 import ./strain
 
@@ -133,7 +133,7 @@ fn Layout.broken_by(self, evened: [EvenPiece]) -> List<Size> {
   common = common_fineness(evened)
   var totals = List.filled(@hub + 1, Integer.from_int(0)), broken = List<Size>()
   for EvenPiece { piece, flow, fineness } in evened {
-    factor = evening.quotient(common, fineness).to_integer()
+    factor = cap_search.quotient(common, fineness).to_integer()
     for at, amount in flow.amounts[piece.quotas.size..] {
       Link { from, to, .. } = @links[piece.shares[at]]
       change = amount.mul(factor)
@@ -156,7 +156,7 @@ fn Layout.broken_by(self, evened: [EvenPiece]) -> List<Size> {
 
 fn Layout.evened(self, take piece: Piece) -> EvenPiece {
   var flow = @flow_of(piece)
-  fineness = evening.even_out(edit flow) else panic("each piece can balance if the whole can")
+  fineness = cap_search.even_out(edit flow) else panic("each piece can balance if the whole can")
   EvenPiece { piece, flow, fineness }
 }
 
@@ -164,7 +164,7 @@ fn Layout.evened(self, take piece: Piece) -> EvenPiece {
 pub fn common_fineness(pieces: [EvenPiece]) -> Nat {
   var common = Nat.from_u64(1)
   for EvenPiece { fineness, .. } in pieces {
-    common = common.mul(evening.quotient(fineness, fineness.gcd(common)))
+    common = common.mul(cap_search.quotient(fineness, fineness.gcd(common)))
   }
 
   common

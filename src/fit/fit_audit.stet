@@ -4,15 +4,15 @@
 // shares.
 
 import big { Integer, Nat }
-import ./fit_rules {
+import ../fraction { Fraction, reduced }
+import ../promises { sum_over, tally }
+import ../quota { Quota }
+import ../share { Share }
+import ../spec/fit_spec {
   ceiling, change, floor, has_no_fit, is_fit, is_largest_change, keeps, stays_near, units_of,
 }
-import ./fraction { Fraction, reduced }
-import ./promises { sum_over, tally }
-import ./quota { Quota }
-import ./reasons { is_common_denominator, promised_to }
-import ./rules { is_measured, units_in }
-import ./share { Share }
+import ../spec/refusal_spec { is_common_denominator, promised_to }
+import ../spec/table_spec { is_measured, units_in }
 import ./weights { Pulls, a_gap_rules_out_fits, are_limited, highest_sum, lowest_sum }
 
 // Whether every limit is kept, and each share is between the whole numbers around the given one.

@@ -5,7 +5,7 @@
 
 import big { Integer, Nat }
 import graph { Graph }
-import ./network { Arc }
+import ../draw/network { Arc }
 
 // A bound of none is no bound.
 pub data Bounds { least: Integer? = none, most: Integer? = none }

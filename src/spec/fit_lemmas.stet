@@ -1,16 +1,16 @@
 // Lemmas for the laws about fits in proved.stet. Nothing here is compiled.
 
 import big { Nat }
-import ./assignment { Award }
-import ./fit_rules {
+import ../assignment { Award }
+import ../quota { Quota }
+import ../share { Share }
+import ./denominator_lemmas { compare_alike }
+import ./fit_spec {
   ceiling, change, enlarges_a_change, floor, is_fit, is_most_even, is_rival, is_settled, stays_near,
   units_of,
 }
-import ./proportion { compare_alike }
-import ./quota { Quota }
-import ./reasons { is_common_denominator }
-import ./rules { awarded, is_rounded, promised, units_in }
-import ./share { Share }
+import ./refusal_spec { is_common_denominator }
+import ./table_spec { awarded, is_rounded, promised, units_in }
 
 // If two fits that are both the most even differed, each would have a larger change than the other,
 // without end.

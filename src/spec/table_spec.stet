@@ -3,10 +3,10 @@
 // Claims have no fractions, so amounts are counted in units of `1 / denominator`.
 
 import big
-import ./assignment { Award, Outcome }
-import ./fraction { Fraction }
-import ./quota { Group, Quota }
-import ./share { Part, Share }
+import ../assignment { Award, Outcome }
+import ../fraction { Fraction }
+import ../quota { Group, Quota }
+import ../share { Part, Share }
 
 pub spec fn covers(part: Part, claimant: Int, item: Int) -> Bool {
   match part {

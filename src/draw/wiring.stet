@@ -5,11 +5,11 @@
 // when its total is the sum of its cells. A cycle through the hub is a path between two outermost
 // totals that aren't whole.
 
-import ./nesting { Nesting }
+import ../nesting { Nesting }
+import ../promises { GroupTotal, Promises }
+import ../quota { Group, Quota, Side }
+import ../share { Part }
 import ./network { Network }
-import ./promises { GroupTotal, Promises }
-import ./quota { Group, Quota, Side }
-import ./share { Part }
 
 type Node = hub | row(Int) | column(Int) | group(Size)
 type Groups = Nesting<(Side, Part)>

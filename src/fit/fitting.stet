@@ -6,21 +6,21 @@
 // that group's total. A row or a column that has no quota needs no node, since its total is free.
 
 import big { Integer, Nat }
+import ../fraction { Fraction, reduced }
+import ../nesting { Nesting }
+import ../promises { Promises }
+import ../quota { Group, Quota, Side }
+import ../refusal { FitRefusal, Refusal }
+import ../share { Part, Share, is_sorted }
+import ../spec/fit_spec { is_best_fit, is_conflict, is_flaw, is_flawless }
+import ../spec/table_spec { are_in_order }
+import ../validation { Shape, nest_groups }
+import ./cap_search { quotient }
 import ./conflict
-import ./evening { quotient }
-import ./evenness
+import ./evenness_audit
 import ./fit_audit
-import ./fit_rules { is_best_fit, is_conflict, is_flaw, is_flawless }
 import ./flow { Bounds, Link }
-import ./fraction { Fraction, reduced }
-import ./nesting { Nesting }
 import ./pieces { EvenPiece, Layout, Piece, common_fineness }
-import ./promises { Promises }
-import ./quota { Group, Quota, Side }
-import ./refusal { FitRefusal, Refusal }
-import ./rules { are_in_order }
-import ./share { Part, Share, is_sorted }
-import ./validation { Shape, nest_groups }
 
 pub type Groups = Nesting<(Side, Part)>
 
@@ -77,7 +77,7 @@ pub fn best_fit(
   if not fit_audit.is_valid(fitted, shares, quotas, one) { panic("the shares don't fit") }
 
   scopes = evened.map(each => each.piece.quotas)
-  is_best = evenness.is_shown(fitted, shares, quotas, one, scopes, (scope, size) => {
+  is_best = evenness_audit.is_shown(fitted, shares, quotas, one, scopes, (scope, size) => {
     weights_at(evened[scope], size, fineness)
   })
 

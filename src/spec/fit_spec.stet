@@ -4,15 +4,15 @@
 // of `1 / one`.
 
 import big { Nat }
-import ./fraction { Fraction }
-import ./quota { Quota }
-import ./reasons {
+import ../fraction { Fraction }
+import ../quota { Quota }
+import ../refusal { FitRefusal, Refusal }
+import ../share { Share }
+import ../validation { Shape }
+import ./refusal_spec {
   applies, is_breach, is_breached, is_common_denominator, is_quota_flaw, is_share_flaw, promised_to,
 }
-import ./refusal { FitRefusal, Refusal }
-import ./rules { are_nested, is_measured, units_in }
-import ./share { Share }
-import ./validation { Shape }
+import ./table_spec { are_nested, is_measured, units_in }
 
 pub spec fn is_fit(fitted: [Share], given: [Share], quotas: [Quota], one: Int) -> Bool {
   stays_near(fitted, given, one) and every quota in quotas { keeps(quota, fitted, one) }

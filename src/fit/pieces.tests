@@ -1,6 +1,6 @@
 import random { Rng }
+import ../fraction { reduced }
 import ./flow { Bounds }
-import ./fraction { reduced }
 
 fn bounds(least: Int?, most: Int?) -> Bounds {
   Bounds { least: least.map(Integer.from_int), most: most.map(Integer.from_int) }
@@ -108,7 +108,7 @@ test "the pieces even out just as the whole network does" (seed: Int) {
   for _ in 0..10 {
     layout = random_layout(edit rng, is_crowded: rng.below(2) == 0)
     var whole = Flow(layout.hub + 1, copy layout.links)
-    whole_fineness = evening.even_out(edit whole) else panic("these bounds can be kept")
+    whole_fineness = cap_search.even_out(edit whole) else panic("these bounds can be kept")
 
     var found = List<Text>.filled(layout.links.size, "0")
     for EvenPiece { piece, flow, fineness } in layout.even_out() {

@@ -1,12 +1,12 @@
 // When each refusal applies, in the terms that the claims use. Nothing here is compiled.
 
 import big { Nat }
-import ./fraction { Fraction }
-import ./quota { Group, Quota }
-import ./refusal { Refusal }
-import ./rules { clash_at, is_measured, lists_cells, parts_in, promised, promised_in }
-import ./share { Part, Share }
-import ./validation { Shape }
+import ../fraction { Fraction }
+import ../quota { Group, Quota }
+import ../refusal { Refusal }
+import ../share { Part, Share }
+import ../validation { Shape }
+import ./table_spec { clash_at, is_measured, lists_cells, parts_in, promised, promised_in }
 
 // What this refusal says is true of the table.
 pub spec fn applies(refusal: Refusal, shape: Shape, shares: [Share], quotas: [Quota]) -> Bool {

@@ -1,4 +1,4 @@
-import ./fraction { Fraction }
+import ../fraction { Fraction }
 
 test "a share's pull is the sum of the weights of the quotas that cover it" {
   quotas = [
