@@ -98,7 +98,7 @@ pub fn Table.from_rows(rows: [List<Fraction>], quotas: [Quota] = []) -> Table fa
 
   claim if fails Refusal(refusal) { refusal_spec.applies_to_rows(refusal, rows, given, quotas) }
 
-  Table.new(rows.size, width_of(rows), cells_of(rows), quotas)
+  Table.new(rows.size, item_count_of(rows), cells_of(rows), quotas)
 }
 
 // A table whose shares have been moved to keep its quotas' limits.
@@ -164,10 +164,10 @@ pub fn Fit.from_rows(rows: [List<Fraction>], quotas: [Quota], tolerance: Fractio
       and (fails Refusal(_) or fit_spec.is_flawless(shape, given, quotas))
   }
 
-  Fit.new(rows.size, width_of(rows), cells_of(rows), quotas, tolerance)
+  Fit.new(rows.size, item_count_of(rows), cells_of(rows), quotas, tolerance)
 }
 
-fn width_of(rows: [List<Fraction>]) -> Size fails Refusal {
+fn item_count_of(rows: [List<Fraction>]) -> Size fails Refusal {
   width = rows.first()?.size else 0
   if rows.find_where(row => row.size != width) is some(uneven) { fail :uneven_row(uneven) }
   width

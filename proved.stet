@@ -3,7 +3,7 @@
 import big { Nat }
 import ./lottery { Assignment, Fit, Fraction, Quota, Share, Table }
 import ./src/draw/coin { bits_read }
-import ./src/draw/die { digits_name_one_number, number_of, stands_for, width_of }
+import ./src/draw/die { bits_of_roll, bits_per_roll, digits_name_one_number, number_of }
 import ./src/draw/network { Arc, Slack }
 import ./src/draw/shift { Shift }
 import ./src/spec/fit_lemmas { awards_stay_near, highest, lowest, most_even_fits_agree }
@@ -74,14 +74,14 @@ proof fn total_is_fair(table: Table, claimant: Int, item: Int, bits: [Bool], len
 // bits or for none, and each string of that many is just one roll's, so none is likelier than
 // another.
 pub proof fn a_die_favors_no_bits(sides: Int, bits: [Bool]) {
-  require sides >= 2, bits.size == width_of(sides)
+  require sides >= 2, bits.size == bits_per_roll(sides)
   claim bits.size >= 1 and 0 <= number_of(bits) < sides
   claim every roll in 0..sides {
-    stands_for(sides, roll).size == bits.size or stands_for(sides, roll).is_empty()
+    bits_of_roll(sides, roll).size == bits.size or bits_of_roll(sides, roll).is_empty()
   }
 
   claim every roll in 0..sides {
-    (stands_for(sides, roll) == bits) == (roll == number_of(bits))
+    (bits_of_roll(sides, roll) == bits) == (roll == number_of(bits))
   } by {
     if roll < 1 << bits.size { digits_name_one_number(roll, bits) }
   }

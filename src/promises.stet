@@ -115,7 +115,7 @@ fn part_totals(sums: Map<Part, Nat>, denominator: Nat) -> Map<Part, Total> fails
   claim succeeds or fails Refusal.too_large
   claim if succeeds {
     every part: Part {
-      stands_for(result.get(part), units_at(sums, part), denominator.value())
+      is_total_of(result.get(part), units_at(sums, part), denominator.value())
     }
   }
 
@@ -149,7 +149,7 @@ fn Total.ceiling(self) -> Int { @whole + Int(not @remainder.is_zero()) }
 fn Total.within(quota: Quota, index: Int, units: Nat, denominator: Nat) -> Total fails Refusal {
   spec amount = units.value()
   spec one = denominator.value()
-  claim if succeeds { stands_for(result, amount, one) }
+  claim if succeeds { is_total_of(result, amount, one) }
   claim if succeeds {
     is_within(result.whole, quota)
       and (result.remainder.value() == 0 or is_within(result.whole + 1, quota))
@@ -170,7 +170,7 @@ fn Total.within(quota: Quota, index: Int, units: Nat, denominator: Nat) -> Total
 fn Total.of(units: Nat, denominator: Nat) -> Total fails Refusal {
   claim fails == is_too_large(units.value(), denominator.value())
   claim succeeds or fails Refusal.too_large
-  claim if succeeds { stands_for(result, units.value(), denominator.value()) }
+  claim if succeeds { is_total_of(result, units.value(), denominator.value()) }
 
   division = units.div_rem(denominator) else panic("a denominator isn't 0")
   whole = division.quotient.to_integer().to_int() else fail :too_large
@@ -196,7 +196,7 @@ pub spec fn may_precede(part: Part, claimant: Int, item: Int) -> Bool {
   if part is :cell(row, column) { comes_before(row, column, claimant, item) }
 }
 
-pub spec fn stands_for(entry: Total?, units: Int, denominator: Int) -> Bool {
+pub spec fn is_total_of(entry: Total?, units: Int, denominator: Int) -> Bool {
   total = entry else return units == 0
   total.whole >= 0
     and total.remainder.value() < denominator
@@ -205,7 +205,7 @@ pub spec fn stands_for(entry: Total?, units: Int, denominator: Int) -> Bool {
 
 pub spec fn are_part_totals(totals: Map<Part, Total>, shares: [Share], denominator: Int) -> Bool {
   every part: Part {
-    stands_for(totals.get(part), promised(shares, part, denominator), denominator)
+    is_total_of(totals.get(part), promised(shares, part, denominator), denominator)
   }
 }
 
@@ -217,7 +217,7 @@ pub spec fn are_group_totals(
 ) -> Bool {
   groups.size == quotas.size and every at, group in groups {
     group.parts == parts_in(quotas[at].group)
-      and stands_for(group.total, promised_in(shares, group.parts, denominator), denominator)
+      and is_total_of(group.total, promised_in(shares, group.parts, denominator), denominator)
       and is_within(group.total.whole, quotas[at])
       and (group.total.remainder.value() == 0 or is_within(group.total.whole + 1, quotas[at]))
   }

@@ -43,7 +43,7 @@ pub fn Die.next_bit<E>(edit self, next_roll: fn() -> Int fails E) -> Bool fails 
     spec rolls = rolls + [roll]
 
     width = @sides.bit_width() - 1
-    prove width == width_of(@sides)
+    prove width == bits_per_roll(@sides)
     if roll < 1 << width {
       @roll = roll
       @left = width
@@ -71,7 +71,7 @@ pub spec fn are_rolls_of(sides: Int, rolls: [Int]) -> Bool {
 // The bits that these rolls stand for.
 pub spec fn bits_of(sides: Int, rolls: [Int]) -> [Bool] {
   last = rolls.last() else return []
-  bits_of(sides, rolls[..rolls.size - 1]) + stands_for(sides, last)
+  bits_of(sides, rolls[..rolls.size - 1]) + bits_of_roll(sides, last)
 }
 
 // Without the last of these rolls, there would be fewer than `count` bits.
@@ -79,16 +79,16 @@ pub spec fn is_last_needed(sides: Int, rolls: [Int], count: Int) -> Bool {
   rolls.is_empty() or bits_of(sides, rolls[..rolls.size - 1]).size < count
 }
 
-pub spec fn stands_for(sides: Int, roll: Int) -> [Bool] {
-  if roll < 1 << width_of(sides) { digits_of(roll, width_of(sides)) } else { [] }
+pub spec fn bits_of_roll(sides: Int, roll: Int) -> [Bool] {
+  if roll < 1 << bits_per_roll(sides) { digits_of(roll, bits_per_roll(sides)) } else { [] }
 }
 
 // How many digits the largest power of two in `sides` has room for.
-pub spec fn width_of(sides: Int) -> Int {
+pub spec fn bits_per_roll(sides: Int) -> Int {
   claim result >= 0
   claim if sides >= 1 { 1 << result <= sides < 2 << result }
 
-  if sides < 2 { 0 } else { 1 + width_of(sides / 2) }
+  if sides < 2 { 0 } else { 1 + bits_per_roll(sides / 2) }
 }
 
 // A number's lowest binary digits, highest first.

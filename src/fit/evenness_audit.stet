@@ -23,7 +23,7 @@ import ../spec/fit_spec {
 }
 import ../spec/refusal_spec { is_common_denominator, promised_to }
 import ../spec/table_spec { covers, is_measured, parts_in }
-import ./fit_audit { compare, rises_of, span, totals_of }
+import ./fit_audit { compare, rises_of, totals_of, wholes_around }
 import ./weights {
   Pulls, only_covered_cells_are_pulled, pull, pulled, pulled_shares, sums_agree, weighted_totals,
 }
@@ -101,7 +101,7 @@ fn Standing.of(fitted: [Share], given: [Share], quotas: [Quota], one: Nat) -> St
     invariant shares.size == at
     invariant every done, ends in shares { ends.are_of_share(done, fitted, given, one.value()) }
 
-    (low, high) = span(share.amount, one)
+    (low, high) = wholes_around(share.amount, one)
     units = fitted[at].amount.numerator_over(one)
     shares.push(Ends { is_lowest: units.compare(low) == 0, is_highest: units.compare(high) == 0 })
   }

@@ -23,7 +23,7 @@ pub fn is_valid(fitted: [Share], given: [Share], quotas: [Quota], one: Nat) -> B
   for at, share in given {
     invariant stays_near(fitted[..at], given[..at], one.value())
 
-    (low, high) = span(share.amount, one)
+    (low, high) = wholes_around(share.amount, one)
     units = fitted[at].amount.numerator_over(one)
     if fitted[at].claimant != share.claimant or fitted[at].item != share.item { return false }
     if units.compare(low) < 0 or units.compare(high) > 0 { return false }
@@ -72,7 +72,7 @@ pub fn rules_out_fits(weights: [Int], given: [Share], quotas: [Quota]) -> Bool {
   for at, share in given {
     invariant bottom.value() == lowest_sum(weights, quotas, given[..at])
 
-    (low, high) = span(share.amount, Nat.from_u64(1))
+    (low, high) = wholes_around(share.amount, Nat.from_u64(1))
     pull = pulls.on(share)
     bottom = bottom.add((if pull > 0 { low } else { high }).to_integer().mul_int(pull))
   }
@@ -100,7 +100,7 @@ pub fn rises_of(fitted: [Share], given: [Share], one: Nat) -> List<Integer> {
 }
 
 // Returns the whole numbers on either side of the amount, in units.
-pub fn span(amount: Fraction, one: Nat) -> (Nat, Nat) {
+pub fn wholes_around(amount: Fraction, one: Nat) -> (Nat, Nat) {
   claim result.0.value() == floor(amount) * one.value()
   claim result.1.value() == ceiling(amount) * one.value()
 

@@ -26,9 +26,9 @@ test "what's left in a jam is the most that any set of nodes is forced to keep" 
   var rng = random.new(seed)
   (node_count, cap) = (rng.between(1, 6), rng.below(4))
   ranges = List.filled_by(rng.below(14), _ => (rng.between(-4, 2), rng.below(7)))
-  links = ranges.map(((least, span)) => {
-    is_capped = least <= 0 <= least + span and rng.below(2) == 0
-    link(rng.below(node_count), rng.below(node_count), least, least + span, is_capped)
+  links = ranges.map(((least, width)) => {
+    is_capped = least <= 0 <= least + width and rng.below(2) == 0
+    link(rng.below(node_count), rng.below(node_count), least, least + width, is_capped)
   })
 
   ends = List.filled_by(links.size, at => {

@@ -18,7 +18,7 @@ pub type Pulls {
 }
   claim every claimant: Int {
     every item: Int {
-      held(@sums, claimant, item) == pull(@weights, @quotas, claimant, item)
+      summed_pull(@sums, claimant, item) == pull(@weights, @quotas, claimant, item)
     }
   }
 
@@ -37,8 +37,8 @@ pub fn Pulls.new(weights: [Int], quotas: [Quota]) -> Pulls {
 fn add_weight(edit sums: Map<Part, Int>, parts: [Part], weight: Int) {
   claim every claimant: Int {
     every item: Int {
-      held(sums, claimant, item)
-        == held(old sums, claimant, item) + weight * coverage(parts, claimant, item)
+      summed_pull(sums, claimant, item)
+        == summed_pull(old sums, claimant, item) + weight * coverage(parts, claimant, item)
     }
   }
 
@@ -55,7 +55,7 @@ pub fn Pulls.on(self, share: Share) -> Int {
 
 // The claims are written in these terms.
 
-spec fn held(sums: Map<Part, Int>, claimant: Int, item: Int) -> Int {
+spec fn summed_pull(sums: Map<Part, Int>, claimant: Int, item: Int) -> Int {
   (sums.get(:cell(claimant, item)) else 0)
     + (sums.get(:row(claimant)) else 0)
     + (sums.get(:column(item)) else 0)
@@ -134,7 +134,7 @@ pub proof fn a_gap_rules_out_fits(weights: [Int], given: [Share], quotas: [Quota
   } by {
     if is_fit(shares, given, quotas, one.value()) {
       limits_bound_the_sum(weights, quotas, shares, one.value())
-      spans_bound_the_sum(weights, quotas, shares, given, one.value())
+      wholes_bound_the_sum(weights, quotas, shares, given, one.value())
       sums_agree(weights, quotas, shares, one.value())
     }
   }
@@ -150,7 +150,7 @@ proof fn limits_bound_the_sum(weights: [Int], quotas: [Quota], shares: [Share], 
   }
 }
 
-proof fn spans_bound_the_sum(
+proof fn wholes_bound_the_sum(
   weights: [Int],
   quotas: [Quota],
   shares: [Share],
@@ -162,7 +162,7 @@ proof fn spans_bound_the_sum(
   claim pulled_shares(weights, quotas, shares, one) >= lowest_sum(weights, quotas, given) * one
 
   if given.size > 0 {
-    spans_bound_the_sum(weights, quotas, shares[..given.size - 1], given[..given.size - 1], one)
+    wholes_bound_the_sum(weights, quotas, shares[..given.size - 1], given[..given.size - 1], one)
   }
 }
 
