@@ -18,10 +18,12 @@ import ./src/spec/table_spec { awarded }
 // lies between the whole numbers on either side of it.
 pub proof fn amounts_average_to_the_share(table: Table, claimant: Int, item: Int, length: Size) {
   spec share = table.promised(claimant, item)
-  spec one = table.denominator()
+  spec denominator = table.denominator()
   claim total_over(table, claimant, item, [], length) == share * 2.power(length)
   claim every bits: List<Bool> {
-    share / one * one <= table.mean_given(bits, claimant, item) <= (share / one + 1) * one
+    share / denominator * denominator
+      <= table.mean_given(bits, claimant, item)
+      <= (share / denominator + 1) * denominator
   } by {
     table.mean_is_fair(bits, claimant, item)
   }
@@ -135,14 +137,14 @@ pub proof fn the_best_fit_is_unique(
   b: List<Share>,
   given: [Share],
   quotas: [Quota],
-  one: Nat,
+  denominator: Nat,
 ) {
-  require is_common_denominator(one.value(), given)
-  require is_fit(a, given, quotas, one.value()), is_most_even(a, given, quotas)
-  require is_fit(b, given, quotas, one.value()), is_most_even(b, given, quotas)
+  require is_common_denominator(denominator.value(), given)
+  require is_fit(a, given, quotas, denominator.value()), is_most_even(a, given, quotas)
+  require is_fit(b, given, quotas, denominator.value()), is_most_even(b, given, quotas)
   claim every at in 0..given.size {
-    units_of(a, at, one.value()) == units_of(b, at, one.value())
+    units_of(a, at, denominator.value()) == units_of(b, at, denominator.value())
   } by {
-    most_even_fits_agree(at, a, b, given, quotas, one)
+    most_even_fits_agree(at, a, b, given, quotas, denominator)
   }
 }

@@ -9,10 +9,10 @@ pub data Places { pupils: Size, schools: Size, shares: List<Share>, seats: List<
 // rounds it to four decimals. A pupil has three shares. Each is then off by up to `noise` more in
 // its last place.
 pub fn Places.new(pupils: Size, schools: Size, noise: Int) -> Places {
-  one = 1_000_000_000
+  denominator = 1_000_000_000
   var rng = random.new(1), rows = List<List<(Int, Int)>>(), totals = List.filled(schools, 0)
   for _ in 0..pupils {
-    var chosen = Set<Int>(), left = one
+    var chosen = Set<Int>(), left = denominator
     while chosen.size < 3 { chosen.add(rng.below(schools)) }
     var row = List<(Int, Int)>()
     for at, school in chosen.keys() {
@@ -27,10 +27,10 @@ pub fn Places.new(pupils: Size, schools: Size, noise: Int) -> Places {
 
   // Each school hands its odd part of a seat on to the next, by way of one more pupil.
   for school in 0..schools - 1 {
-    missing = (one - totals[school] % one) % one
-    rows.push([(school, missing), (school + 1, one - missing)])
+    missing = (denominator - totals[school] % denominator) % denominator
+    rows.push([(school, missing), (school + 1, denominator - missing)])
     totals[school] += missing
-    totals[school + 1] += one - missing
+    totals[school + 1] += denominator - missing
   }
 
   var shares = List<Share>()
@@ -43,7 +43,7 @@ pub fn Places.new(pupils: Size, schools: Size, noise: Int) -> Places {
     }
   }
 
-  Places { pupils: rows.size, schools, shares, seats: totals.map(total => total / one) }
+  Places { pupils: rows.size, schools, shares, seats: totals.map(total => total / denominator) }
 }
 
 // Each pupil gets at most one place, and no school has more than its seats.

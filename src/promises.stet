@@ -148,18 +148,21 @@ fn Total.ceiling(self) -> Int { @whole + Int(not @remainder.is_zero()) }
 // Makes the total of the quota that's at this position, unless it breaks a limit.
 fn Total.within(quota: Quota, index: Int, units: Nat, denominator: Nat) -> Total fails Refusal {
   spec amount = units.value()
-  spec one = denominator.value()
-  claim if succeeds { is_total_of(result, amount, one) }
+  claim if succeeds { is_total_of(result, amount, denominator.value()) }
   claim if succeeds {
     is_within(result.whole, quota)
       and (result.remainder.value() == 0 or is_within(result.whole + 1, quota))
   }
 
   claim if succeeds {
-    every refusal: Refusal { not breaks_quota(refusal, index, quota, amount, one) }
+    every refusal: Refusal {
+      not breaks_quota(refusal, index, quota, amount, denominator.value())
+    }
   }
 
-  claim if fails Refusal(refusal) { breaks_quota(refusal, index, quota, amount, one) }
+  claim if fails Refusal(refusal) {
+    breaks_quota(refusal, index, quota, amount, denominator.value())
+  }
 
   total = Total.of(units, denominator)
   if total.whole < quota.at_least { fail :under_quota(index) }

@@ -34,7 +34,7 @@ fn one_each() -> List<Quota> {
 // The shares have every digit of a float, and each changes by a third of what its row misses by.
 fn check_floats() {
   third = Nat.from_u64(10).pow(20)
-  one = third.mul(Nat.from_u64(3))
+  denominator = third.mul(Nat.from_u64(3))
   var shares = List<Share>(), amounts = List<Fraction>()
   for claimant in 0..pupils {
     weights = [claimant % 97 + 1, claimant % 89 + 1, claimant % 83 + 1]
@@ -42,21 +42,22 @@ fn check_floats() {
     for item, weight in weights {
       amount = Fraction.parse("{F64(weight) / F64(weights.sum())}")
       shares.push(Share { claimant, item, amount })
-      row.push(units_of(amount, one))
+      row.push(units_of(amount, denominator))
       total = total.add(units_of(amount, third))
     }
 
     for units in row {
       fitted = units.add(third).checked_sub(total) else panic("no share falls below 0")
-      amounts.push(Fraction.from_big(fitted, one))
+      amounts.push(Fraction.from_big(fitted, denominator))
     }
   }
 
   check_answer(fit_quickly(shares, one_each()), amounts, Fraction(1, 20_000_000_000_000_000))
 }
 
-fn units_of(amount: Fraction, one: Nat) -> Nat {
-  amount.numerator.mul(one).div_rem(amount.denominator)?.quotient else panic("it isn't over 0")
+fn units_of(amount: Fraction, denominator: Nat) -> Nat {
+  amount.numerator.mul(denominator).div_rem(amount.denominator)?.quotient
+    else panic("it isn't over 0")
 }
 
 // No two rows miss by the same amount.

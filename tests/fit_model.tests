@@ -8,26 +8,26 @@ import ./model { Example, covers }
 
 data Cell { claimant: Int, item: Int, units: Int }
 
-// Each share is `units / one`.
-data Problem { side: Int, cells: List<Cell>, one: Int, quotas: List<Quota> }
+// Each share is `units / denominator`.
+data Problem { side: Int, cells: List<Cell>, denominator: Int, quotas: List<Quota> }
 
 // Takes a random table with at most `most_fractional` shares that aren't whole, and sets each limit
 // from one rounding of it, so there's a fit. Then it shifts about `shifted` of the limits by 1.
 fn Problem.new(seed: Int, side: Int, most_fractional: Int, shifted: Int) -> Problem {
   example = Example(seed, side)
   var rng = random.new(seed), cells = List<Cell>(), fractional = 0, places = example.cells()
-  one = example.denominator
+  denominator = example.denominator
   rng.shuffle(edit places)
   for (claimant, item) in places {
     var units = example.units[claimant][item]
-    if units % one != 0 { fractional += 1 }
-    if fractional > most_fractional { units -= units % one }
+    if units % denominator != 0 { fractional += 1 }
+    if fractional > most_fractional { units -= units % denominator }
     cells.push(Cell { claimant, item, units })
   }
 
   cells.sort_by(cell => (cell.claimant, cell.item))
-  var problem = Problem { side, cells, one, quotas: [] }
-  rounded = problem.cells.map(cell => (cell.units + rng.below(2) * (one - 1)) / one)
+  var problem = Problem { side, cells, denominator, quotas: [] }
+  rounded = problem.cells.map(cell => (cell.units + rng.below(2) * (denominator - 1)) / denominator)
   for Quota { group, .. } in example.quotas {
     var quota = Quota { group }, total = problem.total(Quota { group }, rounded)
     if rng.below(example.quotas.size) < shifted { total += rng.below(2) * 2 - 1 }
@@ -42,7 +42,7 @@ fn Problem.new(seed: Int, side: Int, most_fractional: Int, shifted: Int) -> Prob
 fn Problem.shares(self) -> List<Share> {
   var shares = List<Share>()
   for Cell { claimant, item, units } in @cells {
-    shares.push(Share { claimant, item, amount: Fraction(units, @one) })
+    shares.push(Share { claimant, item, amount: Fraction(units, @denominator) })
   }
 
   shares
@@ -61,28 +61,31 @@ fn Problem.total(self, quota: Quota, amounts: [Int]) -> Int {
   total
 }
 
-// The amounts are in units of `1 / whole`.
-fn Problem.is_fit(self, amounts: [Int], whole: Int) -> Bool {
+// The amounts are in units of `1 / finer`.
+fn Problem.is_fit(self, amounts: [Int], finer: Int) -> Bool {
   for at, Cell { units, .. } in @cells {
-    if not units / @one * whole <= amounts[at] <= units.ceil_div(@one) * whole { return false }
+    if not units / @denominator * finer <= amounts[at] <= units.ceil_div(@denominator) * finer {
+      return false
+    }
   }
 
   @quotas.all(quota => {
     total = @total(quota, amounts)
-    quota.at_least * whole <= total <= (quota.at_most else total) * whole
+    quota.at_least * finer <= total <= (quota.at_most else total) * finer
   })
 }
 
 // A fit is an average of whole ones, so it's enough to try those.
 fn Problem.has_fit(self) -> Bool {
-  @variations(@cells.map(cell => cell.units / @one), [0, 1]).any(amounts => @is_fit(amounts, 1))
+  @variations(@cells.map(cell => cell.units / @denominator), [0, 1])
+    .any(amounts => @is_fit(amounts, 1))
 }
 
 // Lists every way to add one of the steps to the amount of each share that isn't whole.
 fn Problem.variations(self, amounts: [Int], steps: [Int]) -> List<List<Int>> {
   var found: List<List<Int>> = [[]]
   for at, cell in @cells {
-    choices: [Int] = if cell.units % @one == 0 { steps[..1] } else { steps }
+    choices: [Int] = if cell.units % @denominator == 0 { steps[..1] } else { steps }
     found = found.flat_map(start => choices.map(step => start + [amounts[at] + step]))
   }
 
@@ -90,9 +93,9 @@ fn Problem.variations(self, amounts: [Int], steps: [Int]) -> List<List<Int>> {
 }
 
 // Returns the changes with the largest first, so the lesser of two lists is the more even.
-fn Problem.changes(self, amounts: [Int], whole: Int) -> List<Int> {
+fn Problem.changes(self, amounts: [Int], finer: Int) -> List<Int> {
   List
-    .filled_by(@cells.size, at => (amounts[at] - @cells[at].units * (whole / @one)).abs())
+    .filled_by(@cells.size, at => (amounts[at] - @cells[at].units * (finer / @denominator)).abs())
     .sorted()
     .reversed()
 }
@@ -103,17 +106,17 @@ fn small(number: Nat) -> Int {
 
 // Returns the fitted amounts, and a denominator that's so fine that a step of 1 is a nudge.
 fn Problem.measure(self, fitted: Fit) -> (List<Int>, Int) {
-  var whole = @one
+  var finer = @denominator
   for below in fitted.shares.map(share => small(share.amount.denominator)) {
-    whole *= below / below.gcd(whole)
+    finer *= below / below.gcd(finer)
   }
 
-  whole *= 2 * @cells.size + 1
+  finer *= 2 * @cells.size + 1
   amounts = fitted.shares.map(share => {
-    small(share.amount.numerator) * (whole / small(share.amount.denominator))
+    small(share.amount.numerator) * (finer / small(share.amount.denominator))
   })
 
-  (amounts, whole)
+  (amounts, finer)
 }
 
 // If any fit were more even, so would one be that's a nudge away. The groups nest on each side, so
@@ -121,13 +124,13 @@ fn Problem.measure(self, fitted: Fit) -> (List<Int>, Int) {
 test "every fit that's a nudge away from the best is less even" (seed: Int) {
   problem = Problem(seed, 4, 6, 0)
   fitted = problem.fit(Fraction(1))
-  (best, whole) = problem.measure(fitted)
-  changes = problem.changes(best, whole)
-  expect problem.is_fit(best, whole)
-  expect fitted.largest_change == Fraction(changes[0], whole)
+  (best, finer) = problem.measure(fitted)
+  changes = problem.changes(best, finer)
+  expect problem.is_fit(best, finer)
+  expect fitted.largest_change == Fraction(changes[0], finer)
   for rival in problem.variations(best, [0, -1, 1]) {
-    if rival != best and problem.is_fit(rival, whole) {
-      expect problem.changes(rival, whole) > changes
+    if rival != best and problem.is_fit(rival, finer) {
+      expect problem.changes(rival, finer) > changes
     }
   }
 }

@@ -76,11 +76,11 @@ pub spec fn is_toss(heads: Int, total: Int, bits: [Bool], is_heads: Bool) -> Boo
 pub proof fn bit_is_fair(coin: Coin) {
   require coin.heads.value() <= coin.total.value()
 
-  spec (zero, one) = (coin.after(false), coin.after(true))
-  claim zero.heads.value() + one.heads.value() == 2 * coin.heads.value()
-  claim zero.total == coin.total and one.total == coin.total
-  claim max(zero.heads.value(), one.heads.value()) <= coin.total.value()
+  spec (after_zero, after_one) = (coin.after(false), coin.after(true))
+  claim after_zero.heads.value() + after_one.heads.value() == 2 * coin.heads.value()
+  claim after_zero.total == coin.total and after_one.total == coin.total
+  claim max(after_zero.heads.value(), after_one.heads.value()) <= coin.total.value()
 
   // So each bit has at least an even chance of ending the toss.
-  claim zero.is_settled() or one.is_settled()
+  claim after_zero.is_settled() or after_one.is_settled()
 }

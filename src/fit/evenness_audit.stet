@@ -31,7 +31,7 @@ import ./weights {
 // Whether an amount has reached each end of its range.
 data Ends { is_lowest: Bool, is_highest: Bool }
 
-// Where a fit stands, in units of `1 / one`.
+// Where a fit stands, in units of `1 / denominator`.
 data Standing {
   rises: List<Integer>,
   shares: List<Ends>,
@@ -50,20 +50,22 @@ pub fn is_shown(
   fitted: [Share],
   given: [Share],
   quotas: [Quota],
-  one: Nat,
+  denominator: Nat,
   scopes: [List<Size>],
   weights_for: pure fn(Size, Nat) -> List<Int>,
 ) -> Bool {
   require fitted.size == given.size
-  claim if result and stays_near(fitted, given, one.value()) { is_most_even(fitted, given, quotas) }
+  claim if result and stays_near(fitted, given, denominator.value()) {
+    is_most_even(fitted, given, quotas)
+  }
 
-  standing = Standing.of(fitted, given, quotas, one)
+  standing = Standing.of(fitted, given, quotas, denominator)
   var is_done = standing.rises.map(each => each.is_zero())
-  proof unchanged_shares_are_settled(fitted, given, quotas, one.value())
+  proof unchanged_shares_are_settled(fitted, given, quotas, denominator.value())
 
   for index, positions in scopes {
     invariant is_done.size == given.size
-      and are_settled(is_done, fitted, given, quotas, one.value())
+      and are_settled(is_done, fitted, given, quotas, denominator.value())
 
     scope = standing.scope(positions, given, quotas)
 
@@ -83,7 +85,7 @@ pub fn is_shown(
         fitted,
         given,
         quotas,
-        one.value(),
+        denominator.value(),
       )
       for at in held { is_done[at] = true }
     }
@@ -92,32 +94,36 @@ pub fn is_shown(
   is_done.all(each => each)
 }
 
-fn Standing.of(fitted: [Share], given: [Share], quotas: [Quota], one: Nat) -> Standing {
+fn Standing.of(fitted: [Share], given: [Share], quotas: [Quota], denominator: Nat) -> Standing {
   require fitted.size == given.size
-  claim result.describes(fitted, given, quotas, one.value())
+  claim result.describes(fitted, given, quotas, denominator.value())
 
   var shares = List<Ends>(), totals = List<Ends>()
   for at, share in given {
     invariant shares.size == at
-    invariant every done, ends in shares { ends.are_of_share(done, fitted, given, one.value()) }
+    invariant every done, ends in shares {
+      ends.are_of_share(done, fitted, given, denominator.value())
+    }
 
-    (low, high) = wholes_around(share.amount, one)
-    units = fitted[at].amount.numerator_over(one)
+    (low, high) = wholes_around(share.amount, denominator)
+    units = fitted[at].amount.numerator_over(denominator)
     shares.push(Ends { is_lowest: units.compare(low) == 0, is_highest: units.compare(high) == 0 })
   }
 
-  for index, total in totals_of(fitted, quotas, one) {
+  for index, total in totals_of(fitted, quotas, denominator) {
     invariant totals.size == index
-    invariant every done, ends in totals { ends.are_of_total(quotas[done], fitted, one.value()) }
+    invariant every done, ends in totals {
+      ends.are_of_total(quotas[done], fitted, denominator.value())
+    }
 
     totals.push(Ends {
-      is_lowest: compare(total, quotas[index].at_least, one) == 0,
-      is_highest: quotas[index].at_most is some(most) and compare(total, most, one) == 0,
+      is_lowest: compare(total, quotas[index].at_least, denominator) == 0,
+      is_highest: quotas[index].at_most is some(most) and compare(total, most, denominator) == 0,
     })
   }
 
   movable = movable_by_part(shares, given, quotas)
-  Standing { rises: rises_of(fitted, given, one), shares, totals, movable }
+  Standing { rises: rises_of(fitted, given, denominator), shares, totals, movable }
 }
 
 fn movable_by_part(shares: [Ends], given: [Share], quotas: [Quota]) -> Map<Part, List<Size>> {
@@ -221,9 +227,9 @@ spec fn are_settled(
   fitted: [Share],
   given: [Share],
   quotas: [Quota],
-  one: Int,
+  denominator: Int,
 ) -> Bool {
-  if stays_near(fitted, given, one) {
+  if stays_near(fitted, given, denominator) {
     every at in 0..is_done.size {
       if is_done[at] { is_settled(at, fitted, given, quotas) }
     }
@@ -243,16 +249,23 @@ spec fn has_movable(positions: [Size], part: Part, shares: [Ends], given: [Share
   }
 }
 
-spec fn Ends.are_of_share(self, at: Int, fitted: [Share], given: [Share], one: Int) -> Bool {
+spec fn Ends.are_of_share(
+  self,
+  at: Int,
+  fitted: [Share],
+  given: [Share],
+  denominator: Int,
+) -> Bool {
   0 <= at < given.size
-    and @is_lowest == (units_of(fitted, at, one) == floor(given[at].amount) * one)
-    and @is_highest == (units_of(fitted, at, one) == ceiling(given[at].amount) * one)
+    and @is_lowest == (units_of(fitted, at, denominator) == floor(given[at].amount) * denominator)
+    and @is_highest
+      == (units_of(fitted, at, denominator) == ceiling(given[at].amount) * denominator)
 }
 
-spec fn Ends.are_of_total(self, quota: Quota, fitted: [Share], one: Int) -> Bool {
-  total = promised_to(quota, fitted, one)
-  @is_lowest == (total == quota.at_least * one)
-    and @is_highest == (quota.at_most is some(most) and total == most * one)
+spec fn Ends.are_of_total(self, quota: Quota, fitted: [Share], denominator: Int) -> Bool {
+  total = promised_to(quota, fitted, denominator)
+  @is_lowest == (total == quota.at_least * denominator)
+    and @is_highest == (quota.at_most is some(most) and total == most * denominator)
 }
 
 spec fn Standing.describes(
@@ -260,15 +273,15 @@ spec fn Standing.describes(
   fitted: [Share],
   given: [Share],
   quotas: [Quota],
-  one: Int,
+  denominator: Int,
 ) -> Bool {
   @rises.size == given.size
     and @shares.size == given.size
     and @totals.size == quotas.size
-    and (every share in given { is_measured(share.amount, one) })
-    and (every at, each in @rises { each.value() == rise(fitted, given, at, one) })
-    and (every at, ends in @shares { ends.are_of_share(at, fitted, given, one) })
-    and (every index, ends in @totals { ends.are_of_total(quotas[index], fitted, one) })
+    and (every share in given { is_measured(share.amount, denominator) })
+    and (every at, each in @rises { each.value() == rise(fitted, given, at, denominator) })
+    and (every at, ends in @shares { ends.are_of_share(at, fitted, given, denominator) })
+    and (every index, ends in @totals { ends.are_of_total(quotas[index], fitted, denominator) })
     and lists_movable(@movable, @shares, given)
 }
 

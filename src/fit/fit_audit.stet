@@ -1,7 +1,6 @@
 // Checks a fit against the given shares and quotas, without the network that produced it.
 //
-// Amounts are counted in units of `1 / one`, which has to be a common denominator of all the
-// shares.
+// Amounts are counted in units of `1 / denominator`, which has to be common to all the shares.
 
 import big { Integer, Nat }
 import ../fraction { Fraction, reduced }
@@ -16,41 +15,45 @@ import ../spec/table_spec { is_measured, units_in }
 import ./weights { Pulls, a_gap_rules_out_fits, are_limited, highest_sum, lowest_sum }
 
 // Whether every limit is kept, and each share is between the whole numbers around the given one.
-pub fn is_valid(fitted: [Share], given: [Share], quotas: [Quota], one: Nat) -> Bool {
-  claim if result { is_fit(fitted, given, quotas, one.value()) }
+pub fn is_valid(fitted: [Share], given: [Share], quotas: [Quota], denominator: Nat) -> Bool {
+  claim if result { is_fit(fitted, given, quotas, denominator.value()) }
 
-  if one.is_zero() or fitted.size != given.size { return false }
+  if denominator.is_zero() or fitted.size != given.size { return false }
   for at, share in given {
-    invariant stays_near(fitted[..at], given[..at], one.value())
+    invariant stays_near(fitted[..at], given[..at], denominator.value())
 
-    (low, high) = wholes_around(share.amount, one)
-    units = fitted[at].amount.numerator_over(one)
+    (low, high) = wholes_around(share.amount, denominator)
+    units = fitted[at].amount.numerator_over(denominator)
     if fitted[at].claimant != share.claimant or fitted[at].item != share.item { return false }
     if units.compare(low) < 0 or units.compare(high) > 0 { return false }
   }
 
-  for at, total in totals_of(fitted, quotas, one) {
-    if compare(total, quotas[at].at_least, one) < 0 { return false }
-    if quotas[at].at_most is some(most) and compare(total, most, one) > 0 { return false }
+  for at, total in totals_of(fitted, quotas, denominator) {
+    if compare(total, quotas[at].at_least, denominator) < 0 { return false }
+    if quotas[at].at_most is some(most) and compare(total, most, denominator) > 0 { return false }
   }
 
   true
 }
 
-pub fn largest_change(fitted: [Share], given: [Share], one: Nat) -> Fraction {
-  require fitted.size == given.size, not one.is_zero()
-  claim is_largest_change(result, fitted, given, one.value())
+pub fn largest_change(fitted: [Share], given: [Share], denominator: Nat) -> Fraction {
+  require fitted.size == given.size, not denominator.is_zero()
+  claim is_largest_change(result, fitted, given, denominator.value())
 
   var largest = Nat.zero()
-  for at, rise in rises_of(fitted, given, one) {
-    invariant every done in 0..at { change(fitted, given, done, one.value()) <= largest.value() }
-    invariant largest.value() == 0
-      or any done in 0..at { change(fitted, given, done, one.value()) == largest.value() }
+  for at, rise in rises_of(fitted, given, denominator) {
+    invariant every done in 0..at {
+      change(fitted, given, done, denominator.value()) <= largest.value()
+    }
+
+    invariant largest.value() == 0 or any done in 0..at {
+      change(fitted, given, done, denominator.value()) == largest.value()
+    }
 
     if rise.magnitude.compare(largest) > 0 { largest = rise.magnitude }
   }
 
-  reduced(largest, one)
+  reduced(largest, denominator)
 }
 
 // Whether the weights show that there's no fit. The limits put a top on the weighted sum of the
@@ -83,51 +86,52 @@ pub fn rules_out_fits(weights: [Int], given: [Share], quotas: [Quota]) -> Bool {
 }
 
 // Returns how far each share has risen, which is negative if it's fallen.
-pub fn rises_of(fitted: [Share], given: [Share], one: Nat) -> List<Integer> {
+pub fn rises_of(fitted: [Share], given: [Share], denominator: Nat) -> List<Integer> {
   require fitted.size == given.size
-  claim every share in given { is_measured(share.amount, one.value()) }
+  claim every share in given { is_measured(share.amount, denominator.value()) }
   claim result.size == given.size and every at, rise in result {
-    rise.value() == units_of(fitted, at, one.value()) - units_of(given, at, one.value())
+    rise.value()
+      == units_of(fitted, at, denominator.value()) - units_of(given, at, denominator.value())
   }
 
   var rises = List<Integer>()
   for at, share in given {
-    before = share.amount.numerator_over(one).to_integer()
-    rises.push(fitted[at].amount.numerator_over(one).to_integer().sub(before))
+    before = share.amount.numerator_over(denominator).to_integer()
+    rises.push(fitted[at].amount.numerator_over(denominator).to_integer().sub(before))
   }
 
   rises
 }
 
 // Returns the whole numbers on either side of the amount, in units.
-pub fn wholes_around(amount: Fraction, one: Nat) -> (Nat, Nat) {
-  claim result.0.value() == floor(amount) * one.value()
-  claim result.1.value() == ceiling(amount) * one.value()
+pub fn wholes_around(amount: Fraction, denominator: Nat) -> (Nat, Nat) {
+  claim result.0.value() == floor(amount) * denominator.value()
+  claim result.1.value() == ceiling(amount) * denominator.value()
 
   division = amount.numerator.div_rem(amount.denominator) else panic("a denominator isn't 0")
-  low = division.quotient.mul(one)
-  (low, if division.remainder.is_zero() { low } else { low.add(one) })
+  low = division.quotient.mul(denominator)
+  (low, if division.remainder.is_zero() { low } else { low.add(denominator) })
 }
 
-pub fn totals_of(shares: [Share], quotas: [Quota], one: Nat) -> List<Integer> {
+pub fn totals_of(shares: [Share], quotas: [Quota], denominator: Nat) -> List<Integer> {
   claim result.size == quotas.size and every at, total in result {
-    total.value() == promised_to(quotas[at], shares, one.value())
+    total.value() == promised_to(quotas[at], shares, denominator.value())
   }
 
-  sums = tally(shares, one)
+  sums = tally(shares, denominator)
   var totals = List<Integer>()
   for quota in quotas {
     units = sum_over(quota.group.parts(), sums)
-    prove units.value() == promised_to(quota, shares, one.value())
+    prove units.value() == promised_to(quota, shares, denominator.value())
     totals.push(units.to_integer())
   }
 
   totals
 }
 
-pub fn compare(total: Integer, limit: Int, one: Nat) -> Int {
-  claim (result < 0) == (total.value() < limit * one.value())
-  claim (result > 0) == (total.value() > limit * one.value())
+pub fn compare(total: Integer, limit: Int, denominator: Nat) -> Int {
+  claim (result < 0) == (total.value() < limit * denominator.value())
+  claim (result > 0) == (total.value() > limit * denominator.value())
 
-  total.compare(one.to_integer().mul_int(limit))
+  total.compare(denominator.to_integer().mul_int(limit))
 }

@@ -72,17 +72,17 @@ pub fn best_fit(
 
   evened = layout.even_out()
   fineness = common_fineness(evened)
-  one = promises.denominator.mul(fineness)
+  denominator = promises.denominator.mul(fineness)
   fitted = changed(shares, quotas.size, evened, promises.denominator)
-  if not fit_audit.is_valid(fitted, shares, quotas, one) { panic("the shares don't fit") }
+  if not fit_audit.is_valid(fitted, shares, quotas, denominator) { panic("the shares don't fit") }
 
   scopes = evened.map(each => each.piece.quotas)
-  is_best = evenness_audit.is_shown(fitted, shares, quotas, one, scopes, (scope, size) => {
+  is_best = evenness_audit.is_shown(fitted, shares, quotas, denominator, scopes, (scope, size) => {
     weights_at(evened[scope], size, fineness)
   })
 
   if not is_best { panic("there may be a more even fit") }
-  (fitted, fit_audit.largest_change(fitted, shares, one))
+  (fitted, fit_audit.largest_change(fitted, shares, denominator))
 }
 
 // Weighs each of the piece's quotas by how far its link climbs. One that climbs is full, and one
@@ -96,20 +96,21 @@ fn weights_at(evened: EvenPiece, cap: Nat, fineness: Nat) -> List<Int> {
 }
 
 // Names some of the piece's quotas that no fit can keep together. No share changes by more than
-// `one`.
+// `denominator`.
 fn conflict_in(
   layout: Layout,
   piece: Piece,
   shares: [Share],
   quotas: [Quota],
-  one: Nat,
+  denominator: Nat,
 ) -> List<Int> {
   claim is_conflict(result, shares, quotas)
 
   var flow = layout.flow_of(piece)
-  kept = conflict.narrow(edit flow, one)
+  kept = conflict.narrow(edit flow, denominator)
   named = kept.map(at => Int(piece.quotas[at]))
-  is_inside = flow.balance(one)?.is_inside else panic("the quotas that are named still conflict")
+  is_inside =
+    flow.balance(denominator)?.is_inside else panic("the quotas that are named still conflict")
   weights = kept.map(at => Int(is_inside[flow.links[at].from]) - Int(is_inside[flow.links[at].to]))
   if not fit_audit.rules_out_fits(weights, shares, named.map(at => quotas[at])) {
     panic("there may be a fit after all")
@@ -129,10 +130,10 @@ fn changed(
     List<Size>.filled_by(shares.size, at => at).filter(at => not shares[at].amount.is_whole())
   var fitted = copy shares
   for EvenPiece { piece, flow, fineness } in evened {
-    one = denominator.mul(fineness)
+    finer = denominator.mul(fineness)
     for at, change in flow.amounts[piece.quotas.size..] {
       edit amount = fitted[linked[piece.shares[at] - quota_count]].amount
-      amount = reduced(amount.numerator_over(one).to_integer().add(change).magnitude, one)
+      amount = reduced(amount.numerator_over(finer).to_integer().add(change).magnitude, finer)
     }
   }
 
@@ -140,15 +141,15 @@ fn changed(
 }
 
 fn quota_links(quotas: [Quota], promises: Promises, groups: Groups) -> List<Link> {
-  one = promises.denominator.to_integer()
+  denominator = promises.denominator.to_integer()
   List.filled_by(quotas.size, index => {
     Quota { group, at_least, at_most } = quotas[index]
     total = promises.groups[index].total.units(promises.denominator).to_integer()
 
     // No total can fall below 0, so that's no limit.
     bounds = Bounds {
-      least: if at_least > 0 { some(one.mul_int(at_least).sub(total)) } else { none },
-      most: at_most.map(most => one.mul_int(most).sub(total)),
+      least: if at_least > 0 { some(denominator.mul_int(at_least).sub(total)) } else { none },
+      most: at_most.map(most => denominator.mul_int(most).sub(total)),
     }
 
     outer = groups.parents[index] else node_around(group, groups)
@@ -159,7 +160,7 @@ fn quota_links(quotas: [Quota], promises: Promises, groups: Groups) -> List<Link
 
 // A whole share can't change, so it has no link.
 fn share_links(shares: [Share], promises: Promises, groups: Groups) -> List<Link> {
-  one = promises.denominator.to_integer()
+  denominator = promises.denominator.to_integer()
   shares.filter_map(share => {
     if share.amount.is_whole() { return none }
     cell = Part.cell(share.claimant, share.item)
@@ -167,7 +168,7 @@ fn share_links(shares: [Share], promises: Promises, groups: Groups) -> List<Link
     Link {
       from: groups.holders.get((:claimants, cell)) else node_of_row(share.claimant, groups),
       to: groups.holders.get((:items, cell)) else node_of_column(share.item, groups),
-      bounds: Bounds { most: least.add(one), least },
+      bounds: Bounds { most: least.add(denominator), least },
       is_capped: true,
     }
   })

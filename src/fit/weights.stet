@@ -71,20 +71,30 @@ pub spec fn pull(weights: [Int], quotas: [Quota], claimant: Int, item: Int) -> I
     + (weights.get(quotas.size - 1) else 0) * coverage(parts_in(last.group), claimant, item)
 }
 
-pub spec fn weighted_totals(weights: [Int], quotas: [Quota], shares: [Share], one: Int) -> Int {
+pub spec fn weighted_totals(
+  weights: [Int],
+  quotas: [Quota],
+  shares: [Share],
+  denominator: Int,
+) -> Int {
   last = quotas.last() else return 0
-  weighted_totals(weights, quotas[..quotas.size - 1], shares, one)
-    + (weights.get(quotas.size - 1) else 0) * promised_to(last, shares, one)
+  weighted_totals(weights, quotas[..quotas.size - 1], shares, denominator)
+    + (weights.get(quotas.size - 1) else 0) * promised_to(last, shares, denominator)
 }
 
-pub spec fn pulled(weights: [Int], quotas: [Quota], share: Share, one: Int) -> Int {
-  pull(weights, quotas, share.claimant, share.item) * units_in(share.amount, one)
+pub spec fn pulled(weights: [Int], quotas: [Quota], share: Share, denominator: Int) -> Int {
+  pull(weights, quotas, share.claimant, share.item) * units_in(share.amount, denominator)
 }
 
-pub spec fn pulled_shares(weights: [Int], quotas: [Quota], shares: [Share], one: Int) -> Int {
+pub spec fn pulled_shares(
+  weights: [Int],
+  quotas: [Quota],
+  shares: [Share],
+  denominator: Int,
+) -> Int {
   last = shares.last() else return 0
-  pulled_shares(weights, quotas, shares[..shares.size - 1], one)
-    + pulled(weights, quotas, last, one)
+  pulled_shares(weights, quotas, shares[..shares.size - 1], denominator)
+    + pulled(weights, quotas, last, denominator)
 }
 
 // Each quota that has a positive weight has an upper limit.
@@ -130,23 +140,24 @@ pub proof fn a_gap_rules_out_fits(weights: [Int], given: [Share], quotas: [Quota
   claim has_no_fit(given, quotas)
 
   prove every shares: List<Share> {
-    every one: Nat { not is_fit(shares, given, quotas, one.value()) }
+    every denominator: Nat { not is_fit(shares, given, quotas, denominator.value()) }
   } by {
-    if is_fit(shares, given, quotas, one.value()) {
-      limits_bound_the_sum(weights, quotas, shares, one.value())
-      wholes_bound_the_sum(weights, quotas, shares, given, one.value())
-      sums_agree(weights, quotas, shares, one.value())
+    if is_fit(shares, given, quotas, denominator.value()) {
+      limits_bound_the_sum(weights, quotas, shares, denominator.value())
+      wholes_bound_the_sum(weights, quotas, shares, given, denominator.value())
+      sums_agree(weights, quotas, shares, denominator.value())
     }
   }
 }
 
-proof fn limits_bound_the_sum(weights: [Int], quotas: [Quota], shares: [Share], one: Int) {
-  require are_limited(weights, quotas), every quota in quotas { keeps(quota, shares, one) }
+proof fn limits_bound_the_sum(weights: [Int], quotas: [Quota], shares: [Share], denominator: Int) {
+  require are_limited(weights, quotas), every quota in quotas { keeps(quota, shares, denominator) }
   decreases quotas.size
-  claim weighted_totals(weights, quotas, shares, one) <= highest_sum(weights, quotas) * one
+  claim weighted_totals(weights, quotas, shares, denominator)
+    <= highest_sum(weights, quotas) * denominator
 
   if quotas.size > 0 {
-    limits_bound_the_sum(weights, quotas[..quotas.size - 1], shares, one)
+    limits_bound_the_sum(weights, quotas[..quotas.size - 1], shares, denominator)
   }
 }
 
@@ -155,57 +166,75 @@ proof fn wholes_bound_the_sum(
   quotas: [Quota],
   shares: [Share],
   given: [Share],
-  one: Int,
+  denominator: Int,
 ) {
-  require stays_near(shares, given, one)
+  require stays_near(shares, given, denominator)
   decreases given.size
-  claim pulled_shares(weights, quotas, shares, one) >= lowest_sum(weights, quotas, given) * one
+  claim pulled_shares(weights, quotas, shares, denominator)
+    >= lowest_sum(weights, quotas, given) * denominator
 
   if given.size > 0 {
-    wholes_bound_the_sum(weights, quotas, shares[..given.size - 1], given[..given.size - 1], one)
+    wholes_bound_the_sum(
+      weights,
+      quotas,
+      shares[..given.size - 1],
+      given[..given.size - 1],
+      denominator,
+    )
   }
 }
 
-pub proof fn sums_agree(weights: [Int], quotas: [Quota], shares: [Share], one: Int) {
+pub proof fn sums_agree(weights: [Int], quotas: [Quota], shares: [Share], denominator: Int) {
   decreases shares.size
-  claim weighted_totals(weights, quotas, shares, one) == pulled_shares(weights, quotas, shares, one)
+  claim weighted_totals(weights, quotas, shares, denominator)
+    == pulled_shares(weights, quotas, shares, denominator)
 
   if shares.last() is some(last) {
-    sums_agree(weights, quotas, shares[..shares.size - 1], one)
-    last_share_adds_its_pull(weights, quotas, shares, one)
+    sums_agree(weights, quotas, shares[..shares.size - 1], denominator)
+    last_share_adds_its_pull(weights, quotas, shares, denominator)
   } else {
-    no_shares_weigh_nothing(weights, quotas, shares, one)
+    no_shares_weigh_nothing(weights, quotas, shares, denominator)
   }
 }
 
-proof fn no_shares_weigh_nothing(weights: [Int], quotas: [Quota], shares: [Share], one: Int) {
+proof fn no_shares_weigh_nothing(
+  weights: [Int],
+  quotas: [Quota],
+  shares: [Share],
+  denominator: Int,
+) {
   require shares.size == 0
-  claim weighted_totals(weights, quotas, shares, one) == 0
+  claim weighted_totals(weights, quotas, shares, denominator) == 0
 }
 
-proof fn last_share_adds_its_pull(weights: [Int], quotas: [Quota], shares: [Share], one: Int) {
+proof fn last_share_adds_its_pull(
+  weights: [Int],
+  quotas: [Quota],
+  shares: [Share],
+  denominator: Int,
+) {
   require shares.size > 0
   decreases quotas.size
-  claim weighted_totals(weights, quotas, shares, one)
-    == weighted_totals(weights, quotas, shares[..shares.size - 1], one)
-      + pulled(weights, quotas, shares[shares.size - 1], one)
+  claim weighted_totals(weights, quotas, shares, denominator)
+    == weighted_totals(weights, quotas, shares[..shares.size - 1], denominator)
+      + pulled(weights, quotas, shares[shares.size - 1], denominator)
 
   if quotas.last() is some(last) {
-    last_share_adds_its_pull(weights, quotas[..quotas.size - 1], shares, one)
-    last_share_adds_its_cover(parts_in(last.group), shares, one)
+    last_share_adds_its_pull(weights, quotas[..quotas.size - 1], shares, denominator)
+    last_share_adds_its_cover(parts_in(last.group), shares, denominator)
   }
 }
 
-proof fn last_share_adds_its_cover(parts: [Part], shares: [Share], one: Int) {
+proof fn last_share_adds_its_cover(parts: [Part], shares: [Share], denominator: Int) {
   require shares.size > 0
   decreases parts.size
 
   spec last = shares[shares.size - 1]
-  claim promised_in(shares, parts, one)
-    == promised_in(shares[..shares.size - 1], parts, one)
-      + coverage(parts, last.claimant, last.item) * units_in(last.amount, one)
+  claim promised_in(shares, parts, denominator)
+    == promised_in(shares[..shares.size - 1], parts, denominator)
+      + coverage(parts, last.claimant, last.item) * units_in(last.amount, denominator)
 
   if parts.size > 0 {
-    last_share_adds_its_cover(parts[..parts.size - 1], shares, one)
+    last_share_adds_its_cover(parts[..parts.size - 1], shares, denominator)
   }
 }

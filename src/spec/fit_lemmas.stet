@@ -20,31 +20,31 @@ pub proof fn most_even_fits_agree(
   b: List<Share>,
   given: [Share],
   quotas: [Quota],
-  one: Nat,
+  common: Nat,
 ) {
-  require is_fit(a, given, quotas, one.value()), is_most_even(a, given, quotas)
-  require is_fit(b, given, quotas, one.value()), is_most_even(b, given, quotas)
-  require is_common_denominator(one.value(), given), 0 <= at < given.size
+  require is_fit(a, given, quotas, common.value()), is_most_even(a, given, quotas)
+  require is_fit(b, given, quotas, common.value()), is_most_even(b, given, quotas)
+  require is_common_denominator(common.value(), given), 0 <= at < given.size
 
-  spec unit = one.value()
+  spec denominator = common.value()
 
   decreases range_list(0, given.size)
-      .sum(each => change(a, given, each, unit) + change(b, given, each, unit))
-    - change(a, given, at, unit)
+      .sum(each => change(a, given, each, denominator) + change(b, given, each, denominator))
+    - change(a, given, at, denominator)
 
-  claim units_of(a, at, unit) == units_of(b, at, unit)
+  claim units_of(a, at, denominator) == units_of(b, at, denominator)
 
-  if units_of(a, at, unit) != units_of(b, at, unit) {
-    prove is_settled(at, a, given, quotas) and is_rival(b, a, given, quotas, unit)
+  if units_of(a, at, denominator) != units_of(b, at, denominator) {
+    prove is_settled(at, a, given, quotas) and is_rival(b, a, given, quotas, denominator)
     prove every other in 0..given.size {
-      not change(a, given, at, unit)
-        <= change(a, given, other, unit)
-        < change(b, given, other, unit)
+      not change(a, given, at, denominator)
+        <= change(a, given, other, denominator)
+        < change(b, given, other, denominator)
     } by {
-      if change(a, given, at, unit)
-          <= change(a, given, other, unit)
-          < change(b, given, other, unit) {
-        most_even_fits_agree(other, b, a, given, quotas, one)
+      if change(a, given, at, denominator)
+          <= change(a, given, other, denominator)
+          < change(b, given, other, denominator) {
+        most_even_fits_agree(other, b, a, given, quotas, common)
       }
     }
   }
@@ -60,20 +60,20 @@ pub proof fn awards_stay_near(
 ) {
   spec count = awarded(awards, :cell(claimant, item))
 
-  require any one: Nat { stays_near(fitted, given, one.value()) }
+  require any other: Nat { stays_near(fitted, given, other.value()) }
   require is_common_denominator(denominator, fitted)
   require is_rounded(count, promised(fitted, :cell(claimant, item), denominator), denominator)
 
   claim lowest(given, claimant, item) <= count <= highest(given, claimant, item)
 
-  prove every one: Nat {
-    if stays_near(fitted, given, one.value()) {
+  prove every other: Nat {
+    if stays_near(fitted, given, other.value()) {
       lowest(given, claimant, item) * denominator
         <= promised(fitted, :cell(claimant, item), denominator)
         <= highest(given, claimant, item) * denominator
     }
   } by {
-    promise_stays_near(claimant, item, fitted, given, one.value(), denominator)
+    promise_stays_near(claimant, item, fitted, given, other.value(), denominator)
   }
 }
 
@@ -82,10 +82,10 @@ proof fn promise_stays_near(
   item: Int,
   fitted: [Share],
   given: [Share],
-  one: Int,
+  other: Int,
   denominator: Int,
 ) {
-  require stays_near(fitted, given, one), is_common_denominator(denominator, fitted)
+  require stays_near(fitted, given, other), is_common_denominator(denominator, fitted)
   decreases given.size
   claim lowest(given, claimant, item) * denominator
     <= promised(fitted, :cell(claimant, item), denominator)
@@ -93,12 +93,12 @@ proof fn promise_stays_near(
 
   if given.last() is some(last) {
     spec rest = given.size - 1
-    promise_stays_near(claimant, item, fitted[..rest], given[..rest], one, denominator)
+    promise_stays_near(claimant, item, fitted[..rest], given[..rest], other, denominator)
     spec (units, scaled) =
-      (units_in(fitted[rest].amount, one), units_in(fitted[rest].amount, denominator))
+      (units_in(fitted[rest].amount, other), units_in(fitted[rest].amount, denominator))
     spec (low, high) = (floor(last.amount), ceiling(last.amount))
-    compare_alike(units, low * one, scaled, low * denominator, one, denominator)
-    compare_alike(units, high * one, scaled, high * denominator, one, denominator)
+    compare_alike(units, low * other, scaled, low * denominator, other, denominator)
+    compare_alike(units, high * other, scaled, high * denominator, other, denominator)
   }
 }
 

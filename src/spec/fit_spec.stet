@@ -1,7 +1,7 @@
 // What a fit is, in the terms that the claims use. Nothing here is compiled.
 //
 // A fit lists the same cells as the given shares, in the same order. Amounts are counted in units
-// of `1 / one`.
+// of `1 / denominator`.
 
 import big { Nat }
 import ../fraction { Fraction }
@@ -14,23 +14,27 @@ import ./refusal_spec {
 }
 import ./table_spec { are_nested, is_measured, units_in }
 
-pub spec fn is_fit(fitted: [Share], given: [Share], quotas: [Quota], one: Int) -> Bool {
-  stays_near(fitted, given, one) and every quota in quotas { keeps(quota, fitted, one) }
+pub spec fn is_fit(fitted: [Share], given: [Share], quotas: [Quota], denominator: Int) -> Bool {
+  stays_near(fitted, given, denominator)
+    and every quota in quotas { keeps(quota, fitted, denominator) }
 }
 
-pub spec fn keeps(quota: Quota, shares: [Share], one: Int) -> Bool {
-  total = promised_to(quota, shares, one)
-  quota.at_least * one <= total and if quota.at_most is some(most) { total <= most * one }
+pub spec fn keeps(quota: Quota, shares: [Share], denominator: Int) -> Bool {
+  total = promised_to(quota, shares, denominator)
+  quota.at_least * denominator <= total
+    and if quota.at_most is some(most) { total <= most * denominator }
 }
 
 // Each share is between the whole numbers on either side of the given one, so a whole one stays.
-pub spec fn stays_near(fitted: [Share], given: [Share], one: Int) -> Bool {
-  fitted.size == given.size and is_common_denominator(one, fitted) and every at, share in given {
-    fitted[at].claimant == share.claimant
-      and fitted[at].item == share.item
-      and floor(share.amount) * one <= units_in(fitted[at].amount, one)
-      and units_in(fitted[at].amount, one) <= ceiling(share.amount) * one
-  }
+pub spec fn stays_near(fitted: [Share], given: [Share], denominator: Int) -> Bool {
+  fitted.size == given.size
+    and is_common_denominator(denominator, fitted)
+    and every at, share in given {
+      fitted[at].claimant == share.claimant
+        and fitted[at].item == share.item
+        and floor(share.amount) * denominator <= units_in(fitted[at].amount, denominator)
+        and units_in(fitted[at].amount, denominator) <= ceiling(share.amount) * denominator
+    }
 }
 
 pub spec fn floor(amount: Fraction) -> Int {
@@ -42,29 +46,29 @@ pub spec fn ceiling(amount: Fraction) -> Int {
     + if amount.numerator.value() % max(amount.denominator.value(), 1) > 0 { 1 } else { 0 }
 }
 
-pub spec fn units_of(shares: [Share], at: Int, one: Int) -> Int {
-  if 0 <= at < shares.size { units_in(shares[at].amount, one) } else { 0 }
+pub spec fn units_of(shares: [Share], at: Int, denominator: Int) -> Int {
+  if 0 <= at < shares.size { units_in(shares[at].amount, denominator) } else { 0 }
 }
 
-pub spec fn rise(fitted: [Share], given: [Share], at: Int, one: Int) -> Int {
-  units_of(fitted, at, one) - units_of(given, at, one)
+pub spec fn rise(fitted: [Share], given: [Share], at: Int, denominator: Int) -> Int {
+  units_of(fitted, at, denominator) - units_of(given, at, denominator)
 }
 
-pub spec fn change(fitted: [Share], given: [Share], at: Int, one: Int) -> Int {
-  max(rise(fitted, given, at, one), -rise(fitted, given, at, one))
+pub spec fn change(fitted: [Share], given: [Share], at: Int, denominator: Int) -> Int {
+  max(rise(fitted, given, at, denominator), -rise(fitted, given, at, denominator))
 }
 
 pub spec fn is_largest_change(
   largest: Fraction,
   fitted: [Share],
   given: [Share],
-  one: Int,
+  denominator: Int,
 ) -> Bool {
-  units = units_in(largest, one)
-  is_common_denominator(one, given)
-    and is_measured(largest, one)
-    and (every at in 0..given.size { change(fitted, given, at, one) <= units })
-    and (units == 0 or any at in 0..given.size { change(fitted, given, at, one) == units })
+  units = units_in(largest, denominator)
+  is_common_denominator(denominator, given)
+    and is_measured(largest, denominator)
+    and (every at in 0..given.size { change(fitted, given, at, denominator) <= units })
+    and (units == 0 or any at in 0..given.size { change(fitted, given, at, denominator) == units })
 }
 
 // Any fit that differs from this one in some share makes a change larger that was already at least
@@ -76,10 +80,10 @@ pub spec fn is_most_even(fitted: [Share], given: [Share], quotas: [Quota]) -> Bo
 
 pub spec fn is_settled(at: Int, fitted: [Share], given: [Share], quotas: [Quota]) -> Bool {
   every rival: List<Share> {
-    every one: Nat {
-      if is_rival(rival, fitted, given, quotas, one.value()) {
-        units_of(rival, at, one.value()) == units_of(fitted, at, one.value())
-          or enlarges_a_change(rival, fitted, given, at, one.value())
+    every denominator: Nat {
+      if is_rival(rival, fitted, given, quotas, denominator.value()) {
+        units_of(rival, at, denominator.value()) == units_of(fitted, at, denominator.value())
+          or enlarges_a_change(rival, fitted, given, at, denominator.value())
       }
     }
   }
@@ -90,11 +94,11 @@ pub spec fn is_rival(
   fitted: [Share],
   given: [Share],
   quotas: [Quota],
-  one: Int,
+  denominator: Int,
 ) -> Bool {
-  is_fit(rival, given, quotas, one)
-    and is_common_denominator(one, fitted)
-    and is_common_denominator(one, given)
+  is_fit(rival, given, quotas, denominator)
+    and is_common_denominator(denominator, fitted)
+    and is_common_denominator(denominator, given)
 }
 
 // The rival makes a change larger that's at least as large as the one at this position.
@@ -103,11 +107,11 @@ pub spec fn enlarges_a_change(
   fitted: [Share],
   given: [Share],
   at: Int,
-  one: Int,
+  denominator: Int,
 ) -> Bool {
   any other in 0..given.size {
-    change(fitted, given, at, one) <= change(fitted, given, other, one)
-      and change(fitted, given, other, one) < change(rival, given, other, one)
+    change(fitted, given, at, denominator) <= change(fitted, given, other, denominator)
+      and change(fitted, given, other, denominator) < change(rival, given, other, denominator)
   }
 }
 
@@ -117,15 +121,15 @@ pub spec fn is_best_fit(
   given: [Share],
   quotas: [Quota],
 ) -> Bool {
-  is_most_even(fitted, given, quotas) and any one: Nat {
-    is_fit(fitted, given, quotas, one.value())
-      and is_largest_change(largest, fitted, given, one.value())
+  is_most_even(fitted, given, quotas) and any denominator: Nat {
+    is_fit(fitted, given, quotas, denominator.value())
+      and is_largest_change(largest, fitted, given, denominator.value())
   }
 }
 
 pub spec fn has_no_fit(given: [Share], quotas: [Quota]) -> Bool {
   every shares: List<Share> {
-    every one: Nat { not is_fit(shares, given, quotas, one.value()) }
+    every denominator: Nat { not is_fit(shares, given, quotas, denominator.value()) }
   }
 }
 
@@ -168,9 +172,9 @@ pub spec fn is_flawless(shape: Shape, given: [Share], quotas: [Quota]) -> Bool {
     and (every refusal: Refusal {
       not is_share_flaw(refusal, shape, given) and not is_quota_flaw(refusal, shape, quotas)
     })
-    and any one: Nat {
-      is_common_denominator(one.value(), given)
-        and not is_breach(:too_large, given, quotas, one.value())
+    and any denominator: Nat {
+      is_common_denominator(denominator.value(), given)
+        and not is_breach(:too_large, given, quotas, denominator.value())
     }
 }
 
