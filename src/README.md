@@ -17,6 +17,7 @@ on purpose: if they shared it, one slip would change both.
 | validation | Refuses shares and quotas that don't describe a table. |
 | nesting | Arranges sets into a forest, or finds two that overlap. |
 | promises | Adds up each cell, row, column and group exactly. |
+| arithmetic | Divides big numbers, and finds their least common multiple. |
 
 ## draw/: drawing and listing
 

@@ -1,6 +1,7 @@
 // Exact fractions of any size, for shares and chances.
 
 import big { Nat }
+import ./arithmetic { divide_exactly }
 import ./spec/fit_spec { is_at_most }
 import ./spec/table_spec { has_value, is_measured, units_in, written_terms }
 
@@ -88,23 +89,10 @@ pub fn exceeds(a: Fraction, b: Fraction) -> Bool {
 
 internal fn Fraction.is_whole(self) -> Bool { @denominator.to_u64() == 1 }
 
-// Returns the least denominator over which this fraction and `1 / other` can both be written.
-internal fn Fraction.common_denominator(self, other: Nat) -> Nat {
-  other.mul(divide_exactly(@denominator, @denominator.gcd(other)))
-}
-
 // Returns the fraction's numerator over a multiple of its denominator.
 internal fn Fraction.numerator_over(self, denominator: Nat) -> Nat {
   claim is_measured(self, denominator.value())
   claim result.value() == units_in(self, denominator.value())
 
   @numerator.mul(divide_exactly(denominator, @denominator))
-}
-
-fn divide_exactly(number: Nat, divisor: Nat) -> Nat {
-  claim result.value() * divisor.value() == number.value() and divisor.value() > 0
-
-  division = number.div_rem(divisor) else panic("the divisor isn't 0")
-  if not division.remainder.is_zero() { panic("the divisor is a factor of the number") }
-  division.quotient
 }

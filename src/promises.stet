@@ -1,6 +1,7 @@
 // The exact totals that a table promises.
 
 import big { Nat }
+import ./arithmetic { least_common_multiple }
 import ./quota { Quota }
 import ./refusal { Refusal }
 import ./share { Part, Share }
@@ -61,7 +62,10 @@ pub fn Promises.of(shares: [Share], quotas: [Quota]) -> Promises fails Refusal {
 
 fn common_denominator(shares: [Share]) -> Nat {
   var denominator = Nat.from_u64(1)
-  for share in shares { denominator = share.amount.common_denominator(denominator) }
+  for share in shares {
+    denominator = least_common_multiple(denominator, share.amount.denominator)
+  }
+
   if denominator.is_zero() { panic("a common denominator isn't 0") }
   denominator
 }

@@ -6,6 +6,7 @@
 // nodes from the others for good, so there are fewer rounds than nodes.
 
 import big { Nat }
+import ../arithmetic { quotient }
 import ./flow { Flow, Jam }
 
 // The amounts and the cap are whole numbers of a unit, which gets finer whenever the cap needs it.
@@ -57,8 +58,4 @@ fn Search.raise_cap(edit self, edit flow: Flow, take first: Jam) -> Bool {
     @cap = @cap.add(quotient(jam.surplus, exits))
     jam = flow.balance(@cap) else return true
   }
-}
-
-pub fn quotient(number: Nat, divisor: Nat) -> Nat {
-  number.div_rem(divisor)?.quotient else panic("the divisor isn't 0")
 }

@@ -6,6 +6,7 @@
 // that group's total. A row or a column that has no quota needs no node, since its total is free.
 
 import big { Integer, Nat }
+import ../arithmetic { quotient }
 import ../fraction { Fraction, reduced }
 import ../nesting { Nesting }
 import ../promises { Promises }
@@ -15,7 +16,6 @@ import ../share { Part, Share, is_sorted }
 import ../spec/fit_spec { is_best_fit, is_conflict, is_flaw, is_flawless }
 import ../spec/table_spec { are_in_order }
 import ../validation { Shape, nest_groups }
-import ./cap_search { quotient }
 import ./conflict
 import ./evenness_audit
 import ./fit_audit

@@ -9,6 +9,7 @@
 
 import big { Integer, Nat }
 import graph { Graph, UnionFind }
+import ../arithmetic { least_common_multiple, quotient }
 import ./cap_search
 import ./conflict { is_suspect }
 import ./flow { Bounds, Flow, Link }
@@ -133,7 +134,7 @@ fn Layout.broken_by(self, evened: [EvenPiece]) -> List<Size> {
   common = common_fineness(evened)
   var totals = List.filled(@hub + 1, Integer.from_int(0)), broken = List<Size>()
   for EvenPiece { piece, flow, fineness } in evened {
-    factor = cap_search.quotient(common, fineness).to_integer()
+    factor = quotient(common, fineness).to_integer()
     for at, amount in flow.amounts[piece.quotas.size..] {
       Link { from, to, .. } = @links[piece.shares[at]]
       change = amount.mul(factor)
@@ -163,9 +164,7 @@ fn Layout.evened(self, take piece: Piece) -> EvenPiece {
 // Returns the least fineness that's a multiple of each piece's.
 pub fn common_fineness(pieces: [EvenPiece]) -> Nat {
   var common = Nat.from_u64(1)
-  for EvenPiece { fineness, .. } in pieces {
-    common = common.mul(cap_search.quotient(fineness, fineness.gcd(common)))
-  }
+  for EvenPiece { fineness, .. } in pieces { common = least_common_multiple(common, fineness) }
 
   common
 }
