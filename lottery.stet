@@ -12,6 +12,7 @@ import ./src/draw/timeline
 import ./src/draw/wiring
 import ./src/fit/fitting
 import ./src/fraction
+import ./src/groups { Groups }
 import ./src/promises { Promises }
 import ./src/quota
 import ./src/refusal
@@ -67,11 +68,11 @@ pub fn Table.new(
   shape = validation.Shape { claimant_count, item_count }
   shape.check_shares(ordered)
   shape.check_quotas(quotas)
-  nesting = validation.nest_groups(quotas)
+  groups = Groups.of(quotas)
 
   proof refusal_spec.breaches_ignore_order(ordered, shares, quotas)
   promises = Promises.of(ordered, quotas)
-  Table { network: wiring.network_for(promises, quotas, nesting), promises }
+  Table { network: wiring.network_for(promises, quotas, groups), promises }
 }
 
 // Makes a table that has a row for each claimant, with that claimant's share of each item.
@@ -134,8 +135,8 @@ pub fn Fit.new(
 
   ordered = share.in_order(shares)
   shape = validation.Shape { claimant_count, item_count }
-  (promises, nesting) = fitting.check(shape, ordered, quotas)
-  (fitted, largest_change) = fitting.best_fit(ordered, quotas, promises, nesting)
+  (promises, groups) = fitting.check(shape, ordered, quotas)
+  (fitted, largest_change) = fitting.best_fit(ordered, quotas, promises, groups)
   table = Table.new(claimant_count, item_count, fitted, quotas) catch refusal {
     if refusal is not :too_large { panic("a fit keeps its limits") }
     fail refusal

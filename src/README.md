@@ -15,6 +15,7 @@ on purpose: if they shared it, one slip would change both.
 | fraction, share, quota | Define what a caller gives. |
 | assignment, refusal | Define what a caller gets back. |
 | validation | Refuses shares and quotas that don't describe a table. |
+| groups | Says which group, row or column lies around each cell and group. |
 | nesting | Arranges sets into a forest, or finds two that overlap. |
 | promises | Adds up each cell, row, column and group exactly. |
 | arithmetic | Divides big numbers, and finds their least common multiple. |

@@ -1,13 +1,10 @@
 // Refuses shares and groups that don't describe a table.
 
-import ./nesting { Nesting, Overlap, crosses, nest }
-import ./quota { Group, Quota, Side }
+import ./quota { Quota }
 import ./refusal { Refusal }
 import ./share { Part, Share }
 import ./spec/refusal_spec { is_quota_flaw, is_share_flaw, is_unknown }
-import ./spec/table_spec {
-  are_in_order, are_nested, clash, clash_at, is_on_claimants_side, parts_in,
-}
+import ./spec/table_spec { are_in_order }
 
 pub data Shape { claimant_count: Size, item_count: Size }
 
@@ -67,46 +64,4 @@ fn Shape.check_part(self, part: Part) fails Refusal {
   if part is :column(item) | :cell(_, item) and not 0 <= item < @item_count {
     fail :unknown_item(item)
   }
-}
-
-// Parts are paired with their side, since groups on opposite sides may overlap freely. Groups of
-// whole rows needn't be compared with those within a row, which they either contain or miss.
-pub fn nest_groups(quotas: [Quota]) -> Nesting<(Side, Part)> fails Refusal {
-  claim if succeeds { are_nested(quotas) }
-  claim if fails Refusal(refusal) {
-    refusal is :overlapping_quotas(first, second) and clash_at(quotas, first, second)
-  }
-
-  sets = quotas.map(quota => members_of(quota.group))
-  prove every a in 0..quotas.size {
-    every b in 0..quotas.size {
-      crosses(sets[a], sets[b]) == clash(quotas[a].group, quotas[b].group)
-    }
-  } by {
-    crossing_is_clashing(quotas[a].group, quotas[b].group, sets[a], sets[b])
-  }
-
-  nest(sets) catch Overlap { first, second } { fail :overlapping_quotas(first, second) }
-}
-
-fn members_of(group: Group) -> Set<(Side, Part)> {
-  claim are_members(result, group)
-
-  Set.of(group.parts().map(part => (group.side(), part)))
-}
-
-spec fn are_members(set: Set<(Side, Part)>, group: Group) -> Bool {
-  side: Side = if is_on_claimants_side(group) { :claimants } else { :items }
-  (every member in set { member.0 == side and parts_in(group).has(member.1) })
-    and every part in parts_in(group) { set.has((side, part)) }
-}
-
-proof fn crossing_is_clashing(
-  a: Group,
-  b: Group,
-  in_a: Set<(Side, Part)>,
-  in_b: Set<(Side, Part)>,
-) {
-  require are_members(in_a, a), are_members(in_b, b)
-  claim crosses(in_a, in_b) == clash(a, b)
 }

@@ -5,14 +5,11 @@
 // when its total is the sum of its cells. A cycle through the hub is a path between two outermost
 // totals that aren't whole.
 
-import ../nesting { Nesting }
+import ../groups { Groups, Node }
 import ../promises { GroupTotal, Promises }
-import ../quota { Group, Quota, Side }
+import ../quota { Group, Quota }
 import ../share { Part }
 import ./network { Network }
-
-type Node = hub | row(Int) | column(Int) | group(Size)
-type Groups = Nesting<(Side, Part)>
 
 // The edges are in the order of `promises.parts`, and then of the quotas.
 pub fn network_for(promises: Promises, quotas: [Quota], groups: Groups) -> Network {
@@ -36,27 +33,16 @@ pub fn network_for(promises: Promises, quotas: [Quota], groups: Groups) -> Netwo
 }
 
 fn ends_of_part(part: Part, groups: Groups) -> (Node, Node) {
-  above = groups.holders.get((:claimants, part))
-  below = groups.holders.get((:items, part))
   match part {
-    :row(claimant) => (group_or(above, :hub), :row(claimant))
-    :cell(claimant, item) => (group_or(above, :row(claimant)), group_or(below, :column(item)))
-    :column(item) => (:column(item), group_or(below, :hub))
+    :row(claimant) => (groups.around_part(:claimants, part), :row(claimant))
+    :cell(_, _) => (groups.around_part(:claimants, part), groups.around_part(:items, part))
+    :column(item) => (:column(item), groups.around_part(:items, part))
   }
 }
 
 fn ends_of_group(index: Size, group: Group, groups: Groups) -> (Node, Node) {
-  parent = groups.parents[index]
-  match group {
-    :claimants(_) => (group_or(parent, :hub), :group(index))
-    :items_for(claimant, _) => (group_or(parent, :row(claimant)), :group(index))
-    :claimants_for(item, _) => (:group(index), group_or(parent, :column(item)))
-    :items(_) => (:group(index), group_or(parent, :hub))
-  }
-}
-
-fn group_or(index: Size?, otherwise: Node) -> Node {
-  if index is some(group) { :group(group) } else { otherwise }
+  outer = groups.around_group(index, group)
+  if group.side() is :claimants { (outer, :group(index)) } else { (:group(index), outer) }
 }
 
 fn number_of(edit numbers: Map<Node, Size>, node: Node) -> Size {

@@ -8,21 +8,19 @@
 import big { Integer, Nat }
 import ../arithmetic { quotient }
 import ../fraction { Fraction, reduced }
-import ../nesting { Nesting }
+import ../groups { Groups }
 import ../promises { Promises }
-import ../quota { Group, Quota, Side }
+import ../quota { Quota }
 import ../refusal { FitRefusal, Refusal }
 import ../share { Part, Share, is_sorted }
 import ../spec/fit_spec { is_best_fit, is_conflict, is_flaw, is_flawless }
 import ../spec/table_spec { are_in_order }
-import ../validation { Shape, nest_groups }
+import ../validation { Shape }
 import ./conflict
 import ./evenness_audit
 import ./fit_audit
 import ./flow { Bounds, Link }
 import ./pieces { EvenPiece, Layout, Piece, common_fineness }
-
-pub type Groups = Nesting<(Side, Part)>
 
 // Refuses whatever an ordinary table would, except for a broken limit. The shares have to be
 // sorted.
@@ -35,7 +33,7 @@ pub fn check(shape: Shape, shares: [Share], quotas: [Quota]) -> (Promises, Group
 
   shape.check_shares(shares)
   shape.check_quotas(quotas)
-  groups = nest_groups(quotas)
+  groups = Groups.of(quotas)
   promises = Promises.of(shares, quotas.map(quota => Quota { group: quota.group })) catch refusal {
     if refusal is not :too_large { panic("a quota that has no limits can't be broken") }
     fail refusal
@@ -62,7 +60,7 @@ pub fn best_fit(
     fail FitRefusal.no_fit([at])
   }
 
-  links = quota_links(quotas, promises, groups) + share_links(shares, promises, groups)
+  links = quota_links(quotas, promises, groups) + share_links(shares, promises, groups, quotas.size)
   layout = Layout(quotas.size, links)
 
   // This comes first, so that a refusal doesn't wait for other pieces to be evened out.
@@ -152,44 +150,24 @@ fn quota_links(quotas: [Quota], promises: Promises, groups: Groups) -> List<Link
       most: at_most.map(most => denominator.mul_int(most).sub(total)),
     }
 
-    outer = groups.parents[index] else node_around(group, groups)
+    outer = groups.quota_at(groups.around_group(index, group)) else quotas.size
     (from, to) = if group.side() is :claimants { (outer, index) } else { (index, outer) }
     Link { from, to, bounds, is_capped: false }
   })
 }
 
 // A whole share can't change, so it has no link.
-fn share_links(shares: [Share], promises: Promises, groups: Groups) -> List<Link> {
+fn share_links(shares: [Share], promises: Promises, groups: Groups, hub: Size) -> List<Link> {
   denominator = promises.denominator.to_integer()
   shares.filter_map(share => {
     if share.amount.is_whole() { return none }
     cell = Part.cell(share.claimant, share.item)
     least = promises.parts[cell].remainder.to_integer().neg()
     Link {
-      from: groups.holders.get((:claimants, cell)) else node_of_row(share.claimant, groups),
-      to: groups.holders.get((:items, cell)) else node_of_column(share.item, groups),
+      from: groups.quota_at(groups.around_part(:claimants, cell)) else hub,
+      to: groups.quota_at(groups.around_part(:items, cell)) else hub,
       bounds: Bounds { most: least.add(denominator), least },
       is_capped: true,
     }
   })
 }
-
-// Returns the node around a group that's inside no other of its kind.
-fn node_around(group: Group, groups: Groups) -> Size {
-  match group {
-    :claimants(_) | :items(_) => hub(groups)
-    :items_for(claimant, _) => node_of_row(claimant, groups)
-    :claimants_for(item, _) => node_of_column(item, groups)
-  }
-}
-
-fn node_of_row(claimant: Int, groups: Groups) -> Size {
-  groups.holders.get((:claimants, :row(claimant))) else hub(groups)
-}
-
-fn node_of_column(item: Int, groups: Groups) -> Size {
-  groups.holders.get((:items, :column(item))) else hub(groups)
-}
-
-// A quota's node has its position, and the hub comes after them.
-fn hub(groups: Groups) -> Size { groups.parents.size }
