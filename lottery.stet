@@ -12,7 +12,6 @@ import ./src/draw/timeline
 import ./src/draw/wiring
 import ./src/fit/fitting
 import ./src/fraction
-import ./src/groups { Groups }
 import ./src/promises { Promises }
 import ./src/quota
 import ./src/refusal
@@ -65,10 +64,7 @@ pub fn Table.new(
   claim if fails Refusal(refusal) { refusal_spec.applies(refusal, given, shares, quotas) }
 
   ordered = share.in_order(shares)
-  shape = validation.Shape { claimant_count, item_count }
-  shape.check_shares(ordered)
-  shape.check_quotas(quotas)
-  groups = Groups.of(quotas)
+  groups = validation.Shape { claimant_count, item_count }.check(ordered, quotas)
 
   proof refusal_spec.breaches_ignore_order(ordered, shares, quotas)
   promises = Promises.of(ordered, quotas)
@@ -134,8 +130,8 @@ pub fn Fit.new(
   claim fails Refusal(_) or fit_spec.is_flawless(sizes, given, quotas)
 
   ordered = share.in_order(shares)
-  shape = validation.Shape { claimant_count, item_count }
-  (promises, groups) = fitting.check(shape, ordered, quotas)
+  groups = validation.Shape { claimant_count, item_count }.check(ordered, quotas)
+  promises = Promises.ignoring_limits(ordered, quotas)
   (fitted, largest_change) = fitting.best_fit(ordered, quotas, promises, groups)
   table = Table.new(claimant_count, item_count, fitted, quotas) catch refusal {
     if refusal is not :too_large { panic("a fit keeps its limits") }

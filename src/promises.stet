@@ -5,7 +5,9 @@ import ./arithmetic { least_common_multiple }
 import ./quota { Quota }
 import ./refusal { Refusal }
 import ./share { Part, Share }
-import ./spec/refusal_spec { breaks_quota, is_breach, is_breached, is_too_large, promised_to }
+import ./spec/refusal_spec {
+  breaks_quota, is_breach, is_breached, is_common_denominator, is_too_large, promised_to,
+}
 import ./spec/table_spec {
   are_in_order, comes_before, covers, is_measured, is_within, parts_in, promised, promised_in,
 }
@@ -58,6 +60,23 @@ pub fn Promises.of(shares: [Share], quotas: [Quota]) -> Promises fails Refusal {
   }
 
   Promises { denominator, parts, groups, shares: proof_only(shares), quotas: proof_only(quotas) }
+}
+
+// The same for shares that are still to be fitted, which needn't keep their limits.
+pub fn Promises.ignoring_limits(shares: [Share], quotas: [Quota]) -> Promises fails Refusal {
+  claim if succeeds {
+    is_common_denominator(result.denominator.value(), shares)
+      and not is_breach(:too_large, shares, quotas, result.denominator.value())
+  }
+
+  claim if fails Refusal(refusal) {
+    refusal is :too_large and is_breached(refusal, shares, quotas)
+  }
+
+  Promises.of(shares, quotas.map(quota => Quota { group: quota.group })) catch refusal {
+    if refusal is not :too_large { panic("a quota that has no limits can't be broken") }
+    fail refusal
+  }
 }
 
 fn common_denominator(shares: [Share]) -> Nat {

@@ -1,23 +1,38 @@
 // Refuses shares and groups that don't describe a table.
 
+import ./groups { Groups }
 import ./quota { Quota }
 import ./refusal { Refusal }
-import ./share { Part, Share }
+import ./share { Part, Share, is_sorted }
 import ./spec/refusal_spec { is_quota_flaw, is_share_flaw, is_unknown }
-import ./spec/table_spec { are_in_order }
+import ./spec/table_spec { are_in_order, are_nested, clash_at }
 
 pub data Shape { claimant_count: Size, item_count: Size }
 
-// The shares have to be in order of claimant and then item.
-pub fn Shape.check_shares(self, shares: [Share]) fails Refusal {
-  // The order isn't a `proved require`, since every program that imports this would have to prove
-  // it.
-  spec is_sorted = every at in 1..shares.size {
-    (shares[at - 1].claimant, shares[at - 1].item) <= (shares[at].claimant, shares[at].item)
+// Makes the checks that a table and a fit both begin with, and returns how the groups nest. The
+// shares have to be sorted. That isn't a `proved require`, since every program that imports this
+// would have to prove it.
+pub fn Shape.check(self, shares: [Share], quotas: [Quota]) -> Groups fails Refusal {
+  claim if succeeds and is_sorted(shares) {
+    are_in_order(shares) and are_nested(quotas) and every refusal: Refusal {
+      not is_share_flaw(refusal, self, shares) and not is_quota_flaw(refusal, self, quotas)
+    }
   }
 
-  claim if succeeds and is_sorted { are_in_order(shares) }
-  claim if succeeds and is_sorted {
+  claim if fails Refusal(refusal) {
+    is_share_flaw(refusal, self, shares)
+      or is_quota_flaw(refusal, self, quotas)
+      or (refusal is :overlapping_quotas(first, second) and clash_at(quotas, first, second))
+  }
+
+  @check_shares(shares)
+  @check_quotas(quotas)
+  Groups.of(quotas)
+}
+
+fn Shape.check_shares(self, shares: [Share]) fails Refusal {
+  claim if succeeds and is_sorted(shares) { are_in_order(shares) }
+  claim if succeeds and is_sorted(shares) {
     every refusal: Refusal { not is_share_flaw(refusal, self, shares) }
   }
 
@@ -31,7 +46,7 @@ pub fn Shape.check_shares(self, shares: [Share]) fails Refusal {
   }
 }
 
-pub fn Shape.check_quotas(self, quotas: [Quota]) fails Refusal {
+fn Shape.check_quotas(self, quotas: [Quota]) fails Refusal {
   claim if succeeds {
     every refusal: Refusal { not is_quota_flaw(refusal, self, quotas) }
   }

@@ -11,39 +11,17 @@ import ../fraction { Fraction, reduced }
 import ../groups { Groups }
 import ../promises { Promises }
 import ../quota { Quota }
-import ../refusal { FitRefusal, Refusal }
-import ../share { Part, Share, is_sorted }
-import ../spec/fit_spec { is_best_fit, is_conflict, is_flaw, is_flawless }
-import ../spec/table_spec { are_in_order }
-import ../validation { Shape }
+import ../refusal { FitRefusal }
+import ../share { Part, Share }
+import ../spec/fit_spec { is_best_fit, is_conflict }
 import ./conflict
 import ./evenness_audit
 import ./fit_audit
 import ./flow { Bounds, Link }
 import ./pieces { EvenPiece, Layout, Piece, common_fineness }
 
-// Refuses whatever an ordinary table would, except for a broken limit. The shares have to be
-// sorted.
-pub fn check(shape: Shape, shares: [Share], quotas: [Quota]) -> (Promises, Groups) fails Refusal {
-  claim if succeeds and is_sorted(shares) {
-    are_in_order(shares) and is_flawless(shape, shares, quotas)
-  }
-
-  claim if fails Refusal(refusal) { is_flaw(refusal, shape, shares, quotas) }
-
-  shape.check_shares(shares)
-  shape.check_quotas(quotas)
-  groups = Groups.of(quotas)
-  promises = Promises.of(shares, quotas.map(quota => Quota { group: quota.group })) catch refusal {
-    if refusal is not :too_large { panic("a quota that has no limits can't be broken") }
-    fail refusal
-  }
-
-  (promises, groups)
-}
-
-// Returns a fitted share for each that was given, and the largest change. The last two arguments
-// come from `check`.
+// Returns a fitted share for each that was given, and the largest change. The promises and the
+// groups have to be those of these shares and quotas.
 pub fn best_fit(
   shares: [Share],
   quotas: [Quota],
