@@ -1,10 +1,5 @@
-import big { Integer }
 import random
-
-fn link(from: Size, to: Size, least: Int, most: Int) -> Link {
-  bounds = Bounds { least: Integer.from_int(least), most: Integer.from_int(most) }
-  Link { from, to, bounds, is_capped: false }
-}
+import ./links { capped, link }
 
 fn narrowed(node_count: Size, links: [Link]) -> List<Size> {
   var flow = Flow(node_count, copy links)
@@ -27,7 +22,7 @@ test "of two conflicts, just one is blamed" {
 }
 
 test "a capped link keeps its bounds, and is never blamed" {
-  expect narrowed(2, [link(0, 1, 2, 5), Link { ..link(1, 0, 0, 1), is_capped: true }]) == [0]
+  expect narrowed(2, [link(0, 1, 2, 5), capped(1, 0, 0, 1)]) == [0]
 }
 
 // Each pupil needs a place at a school that has too few. The hub is node 0, and the school is
@@ -36,7 +31,7 @@ test "of many faults that are alike, just enough are blamed" {
   (spare, places) = (each(0..40), each(0..5))
   pupils = spare + places + 1
   rows = List.filled_by(pupils, at => link(0, 2 + at, 1, 1))
-  shares = List.filled_by(pupils, at => Link { ..link(2 + at, 1, 0, 1), is_capped: true })
+  shares = List.filled_by(pupils, at => capped(2 + at, 1, 0, 1))
   expect narrowed(2 + pupils, rows + [link(1, 0, 0, places)] + shares)
     == List<Size>.filled_by(places + 2, at => spare + at)
 }

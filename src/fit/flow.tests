@@ -1,14 +1,10 @@
 import random
-
-fn link(from: Size, to: Size, least: Int, most: Int, is_capped: Bool) -> Link {
-  bounds = Bounds { least: Integer.from_int(least), most: Integer.from_int(most) }
-  Link { from, to, bounds, is_capped }
-}
+import ./links { bounds, capped, link }
 
 fn small(number: Integer) -> Int { number.to_int() else panic("the test's numbers are small") }
 
 test "a surplus is held back by the cap, and then by the bounds" {
-  links = [link(0, 1, 5, 5, false), link(1, 0, -9, 1, true), link(0, 1, -9, 9, true)]
+  links = [link(0, 1, 5, 5), capped(1, 0, -9, 1), capped(0, 1, -9, 9)]
   var flow = Flow(2, copy links)
   expect flow.balance(Nat.from_u64(2))
     == Jam { is_inside: [false, true], surplus: Nat.from_u64(2), capped_exits: 1 }
@@ -16,7 +12,7 @@ test "a surplus is held back by the cap, and then by the bounds" {
   expect flow.balance(Nat.from_u64(4)) is none
   expect flow.amounts.map(small) == [5, 1, -4]
 
-  flow.set_bounds(0, Bounds { least: Integer.from_int(13) })
+  flow.set_bounds(0, bounds(least: 13))
   expect flow.balance(Nat.from_u64(20))
     == Jam { is_inside: [false, true], surplus: Nat.from_u64(3), capped_exits: 0 }
 }
@@ -28,7 +24,7 @@ test "what's left in a jam is the most that any set of nodes is forced to keep" 
   ranges = List.filled_by(rng.below(14), _ => (rng.between(-4, 2), rng.below(7)))
   links = ranges.map(((least, width)) => {
     is_capped = least <= 0 <= least + width and rng.below(2) == 0
-    link(rng.below(node_count), rng.below(node_count), least, least + width, is_capped)
+    Link { ..link(rng.below(node_count), rng.below(node_count), least, least + width), is_capped }
   })
 
   ends = List.filled_by(links.size, at => {

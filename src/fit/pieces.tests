@@ -1,23 +1,10 @@
 import random { Rng }
-import ../fraction { reduced }
-import ./flow { Bounds }
-
-fn bounds(least: Int?, most: Int?) -> Bounds {
-  Bounds { least: least.map(Integer.from_int), most: most.map(Integer.from_int) }
-}
-
-fn quota(from: Size, to: Size, least: Int? = none, most: Int? = none) -> Link {
-  Link { from, to, bounds: bounds(least, most), is_capped: false }
-}
-
-fn share(from: Size, to: Size, least: Int = -99, most: Int = 99) -> Link {
-  Link { from, to, bounds: bounds(least, most), is_capped: true }
-}
+import ./links { capped, link, written }
 
 // Rows 0 and 1 each have to rise by 2. Each has a share of column 2, and one of a free column.
 fn two_rows(column: Link) -> Layout {
-  shares = [share(0, 2), share(0, 3), share(1, 2), share(1, 3)]
-  Layout(3, [quota(3, 0, 2, 2), quota(3, 1, 2, 2), column] + shares)
+  shares = [capped(0, 2), capped(0, 3), capped(1, 2), capped(1, 3)]
+  Layout(3, [link(3, 0, 2, 2), link(3, 1, 2, 2), column] + shares)
 }
 
 const apart: List<Piece> = [
@@ -28,39 +15,38 @@ const apart: List<Piece> = [
 const together: List<Piece> = [Piece { quotas: [0, 1, 2], shares: [3, 4, 5, 6] }]
 
 test "a quota only links its shares if it has a limit" {
-  expect two_rows(quota(2, 3)).unlinked_pieces() == apart
-  expect two_rows(each(quota(2, 3, most: 50), quota(2, 3, least: -50))).unlinked_pieces()
-    == together
+  expect two_rows(link(2, 3)).unlinked_pieces() == apart
+  expect two_rows(each(link(2, 3, most: 50), link(2, 3, least: -50))).unlinked_pieces() == together
 }
 
 test "a quota is in the piece of one around it, even if it has no limit" {
-  layout = Layout(2, [quota(1, 0), quota(2, 1, 1), share(0, 2), share(2, 2)])
+  layout = Layout(2, [link(1, 0), link(2, 1, 1), capped(0, 2), capped(2, 2)])
   expect layout.unlinked_pieces() == [Piece { quotas: [0, 1], shares: [2] }]
 }
 
 // Rows 0 and 1 can't both rise, since their column is full. Row 3 has no shares to raise.
 test "of the pieces that can't balance, the one with the fewest suspects is chosen" {
-  crowded = [quota(4, 0, 1), quota(4, 1, 1), quota(2, 4, most: 1)]
-  shares = [share(0, 2), share(1, 2)]
+  crowded = [link(4, 0, 1), link(4, 1, 1), link(2, 4, most: 1)]
+  shares = [capped(0, 2), capped(1, 2)]
   cap = Nat.from_u64(99)
-  expect Layout(4, crowded + [quota(4, 3, 1)] + shares).jammed_piece(cap)?.quotas == [3]
-  expect Layout(4, crowded + [quota(4, 3, 0)] + shares).jammed_piece(cap)?.quotas == [0, 1, 2]
-  expect two_rows(quota(2, 3, 0, 0)).jammed_piece(cap) is none
+  expect Layout(4, crowded + [link(4, 3, 1)] + shares).jammed_piece(cap)?.quotas == [3]
+  expect Layout(4, crowded + [link(4, 3, 0)] + shares).jammed_piece(cap)?.quotas == [0, 1, 2]
+  expect two_rows(link(2, 3, 0, 0)).jammed_piece(cap) is none
 }
 
 fn evened_pieces(layout: Layout) -> List<Piece> { layout.even_out().map(each => each.piece) }
 
 test "a limit with room to spare links nothing" {
-  expect evened_pieces(two_rows(quota(2, 3, -3, 3))) == apart
-  expect evened_pieces(two_rows(quota(2, 3, most: 1))) == together
+  expect evened_pieces(two_rows(link(2, 3, -3, 3))) == apart
+  expect evened_pieces(two_rows(link(2, 3, most: 1))) == together
 }
 
 // Each of five rows has to rise by 2, and would put 1 of that in column 5.
 test "a limit is put back if the pieces break it between them" {
   (most, piece_count) = each((5, 5), (4, 1))
-  rows = List.filled_by(5, row => quota(6, row, 2, 2))
-  shares = List.filled_by(10, at => share(at / 2, 5 + at % 2))
-  expect Layout(6, rows + [quota(5, 6, most: most)] + shares).even_out().size == piece_count
+  rows = List.filled_by(5, row => link(6, row, 2, 2))
+  shares = List.filled_by(10, at => capped(at / 2, 5 + at % 2))
+  expect Layout(6, rows + [link(5, 6, most: most)] + shares).even_out().size == piece_count
 }
 
 // The bounds are set around some amounts that balance, so they can be kept. Some are tight, and
@@ -80,7 +66,7 @@ fn random_layout(edit rng: Rng, is_crowded: Bool) -> Layout {
     from = if rng.below(6) == 0 { hub } else { rng.below(rows) }
     to = if rng.below(6) == 0 { hub } else { rows + rng.below(columns) }
     amount = rng.between(-2, 5)
-    shares.push(share(from, to, min(amount, -1) - rng.below(4), max(amount, 1) + rng.below(4)))
+    shares.push(capped(from, to, min(amount, -1) - rng.below(4), max(amount, 1) + rng.below(4)))
     totals[from] += amount
     totals[to] += amount
   }
@@ -93,14 +79,10 @@ fn random_layout(edit rng: Rng, is_crowded: Bool) -> Layout {
     least = if has_least { some(totals[node] - rng.below(1 << rng.below(4))) } else { none }
     most = if has_most { some(totals[node] + rng.below(1 << rng.below(4))) } else { none }
     (from, to) = if node < rows { (outer, node) } else { (node, outer) }
-    links.push(quota(from, to, least, most))
+    links.push(link(from, to, least, most))
   }
 
   Layout(hub, links + shares)
-}
-
-fn written(amount: Integer, fineness: Nat) -> Text {
-  (if amount.negative { "-" } else { "" }) + "{reduced(amount.magnitude, fineness)}"
 }
 
 test "the pieces even out just as the whole network does" (seed: Int) {

@@ -1,14 +1,8 @@
-import ./flow { Bounds }
+import ./links { capped }
 
 // Each node is linked to the next. Returns those that are reached.
 fn reached_along(rooms: [Int]) -> List<Int> {
-  links = List.filled_by(rooms.size - 1, at => Link {
-    from: at,
-    to: at + 1,
-    bounds: Bounds {},
-    is_capped: true,
-  })
-
+  links = List.filled_by(rooms.size - 1, at => capped(at, at + 1))
   exact = rooms.map(room => some(Integer.from_int(room)))
   is_reached = reached(links, exact, exact)
   List.filled_by(rooms.size, at => at).filter(at => is_reached[at])
