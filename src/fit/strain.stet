@@ -11,9 +11,36 @@ import ./flow { Link }
 // A piece that's growing. Its border has the nodes beside it, with the tightest first.
 type Growth { miss: Integer = Integer.from_int(0), border: Heap<Size> = Heap() }
 
+// The pieces so far. Each is kept under the quota that stands for it in `joined`.
+type Search {
+  rooms: [Integer?],
+  least_rooms: [Integer?],
+  is_reached: List<Bool>,
+  joined: UnionFind,
+  grown: List<Growth>,
+}
+
 // Says which nodes some piece takes in. Each quota has a room, which is negative if it misses.
 // `least_rooms` has the least that each node or one around it has, or none if there's no limit.
 pub fn reached(links: [Link], rooms: [Integer?], least_rooms: [Integer?]) -> List<Bool> {
+  neighbors = limited_neighbors(links, least_rooms)
+  var search = Search {
+    rooms,
+    least_rooms,
+    is_reached: List.filled(least_rooms.size, false),
+    joined: UnionFind.new(),
+    grown: List.filled(rooms.size, Growth {}),
+  }
+
+  for start, room in rooms {
+    if room?.negative == true and not search.is_reached[start] { search.grow(start, neighbors) }
+  }
+
+  search.is_reached
+}
+
+// Lists the nodes beside each one, leaving out any that's under no limit.
+fn limited_neighbors(links: [Link], least_rooms: [Integer?]) -> List<List<Size>> {
   var neighbors = List.filled(least_rooms.size, List<Size>())
   for Link { from, to, .. } in links {
     if least_rooms[from] is none or least_rooms[to] is none { continue }
@@ -21,55 +48,58 @@ pub fn reached(links: [Link], rooms: [Integer?], least_rooms: [Integer?]) -> Lis
     neighbors[to].push(from)
   }
 
-  var is_reached = List.filled(least_rooms.size, false), joined = UnionFind.new()
-  var grown = List.filled(rooms.size, Growth {})
-  for start in 0..rooms.size {
-    if is_reached[start] or rooms[start]?.negative != true { continue }
-    var growth = Growth {}
-    growth.add_to_border(start, least_rooms)
-    while growth.next_strained(least_rooms) is some(node) {
-      if is_reached[node] { continue }
-      is_reached[node] = true
-      _ = joined.union(start, node)
-      if rooms[node] is some(room) and room.negative { growth.miss = growth.miss.sub(room) }
-      for next in neighbors[node] {
-        if not is_reached[next] {
-          growth.add_to_border(next, least_rooms)
-        } else if joined.find(next) != joined.find(start) {
-          growth.absorb(replace(edit grown[joined.find(next)], Growth {}), least_rooms)
-          _ = joined.union(start, next)
-        }
-      }
-    }
-
-    grown[joined.find(start)] = growth
-  }
-
-  is_reached
+  neighbors
 }
 
-fn Growth.add_to_border(edit self, node: Size, rooms: [Integer?]) {
-  @border.push(node, (a, b) => is_tighter(a, b, rooms))
+// Grows a piece from this quota, until all that's beside it has room to spare.
+fn Search.grow(edit self, start: Size, neighbors: [List<Size>]) {
+  var growth = Growth {}
+  growth.add_to_border(start, @least_rooms)
+  while growth.next_strained(@least_rooms) is some(node) {
+    if not @is_reached[node] { @take_in(node, neighbors[node], start, edit growth) }
+  }
+
+  @grown[@joined.find(start)] = growth
+}
+
+// Adds a node to the piece that began at `start`, along with any earlier piece that's beside it.
+fn Search.take_in(edit self, node: Size, neighbors: [Size], start: Size, edit growth: Growth) {
+  @is_reached[node] = true
+  _ = @joined.union(start, node)
+  if @rooms[node] is some(room) and room.negative { growth.miss = growth.miss.sub(room) }
+  for next in neighbors {
+    if not @is_reached[next] {
+      growth.add_to_border(next, @least_rooms)
+    } else if @joined.find(next) != @joined.find(start) {
+      other = @joined.find(next)
+      growth.absorb(replace(edit @grown[other], Growth {}), @least_rooms)
+      _ = @joined.union(start, next)
+    }
+  }
+}
+
+fn Growth.add_to_border(edit self, node: Size, least_rooms: [Integer?]) {
+  @border.push(node, (a, b) => is_tighter(a, b, least_rooms))
 }
 
 // Takes a node off the border, unless they all have more room than the piece could use.
-fn Growth.next_strained(edit self, rooms: [Integer?]) -> Size? {
-  if room_of(try @border.peek(), rooms).compare(@miss) > 0 { return none }
-  @border.pop((a, b) => is_tighter(a, b, rooms))
+fn Growth.next_strained(edit self, least_rooms: [Integer?]) -> Size? {
+  if least_room_of(try @border.peek(), least_rooms).compare(@miss) > 0 { return none }
+  @border.pop((a, b) => is_tighter(a, b, least_rooms))
 }
 
-fn Growth.absorb(edit self, take other: Growth, rooms: [Integer?]) {
+fn Growth.absorb(edit self, take other: Growth, least_rooms: [Integer?]) {
   @miss = @miss.add(other.miss)
 
   // Moving the shorter border keeps any node from moving often.
   if other.border.size > @border.size { swap(edit @border, edit other.border) }
-  for node in other.border.unordered() { @add_to_border(node, rooms) }
+  for node in other.border.unordered() { @add_to_border(node, least_rooms) }
 }
 
-fn is_tighter(a: Size, b: Size, rooms: [Integer?]) -> Bool {
-  room_of(a, rooms).compare(room_of(b, rooms)) < 0
+fn is_tighter(a: Size, b: Size, least_rooms: [Integer?]) -> Bool {
+  least_room_of(a, least_rooms).compare(least_room_of(b, least_rooms)) < 0
 }
 
-fn room_of(node: Size, rooms: [Integer?]) -> read Integer {
-  rooms[node] else panic("a node on a border has a limit")
+fn least_room_of(node: Size, least_rooms: [Integer?]) -> read Integer {
+  least_rooms[node] else panic("a node on a border has a limit")
 }
