@@ -6,7 +6,6 @@
 // that group's total. A row or a column that has no quota needs no node, since its total is free.
 
 import big { Integer, Nat }
-import ../arithmetic { quotient }
 import ../fraction { Fraction, reduced }
 import ../groups { Groups }
 import ../promises { Promises }
@@ -15,7 +14,7 @@ import ../refusal { FitRefusal }
 import ../share { Part, Share }
 import ../spec/fit_spec { is_best_fit, is_conflict }
 import ./conflict
-import ./evenness_audit
+import ./evidence
 import ./fit_audit
 import ./flow { Bounds, Link }
 import ./pieces { EvenPiece, Layout, Piece, common_fineness }
@@ -50,25 +49,8 @@ pub fn best_fit(
   fineness = common_fineness(evened)
   denominator = promises.denominator.mul(fineness)
   fitted = changed(shares, quotas.size, evened, promises.denominator)
-  if not fit_audit.is_valid(fitted, shares, quotas, denominator) { panic("the shares don't fit") }
-
-  scopes = evened.map(each => each.piece.quotas)
-  is_best = evenness_audit.is_shown(fitted, shares, quotas, denominator, scopes, (scope, size) => {
-    weights_at(evened[scope], size, fineness)
-  })
-
-  if not is_best { panic("there may be a more even fit") }
+  evidence.confirm_best(fitted, shares, quotas, denominator, evened, fineness)
   (fitted, fit_audit.largest_change(fitted, shares, denominator))
-}
-
-// Weighs each of the piece's quotas by how far its link climbs. One that climbs is full, and one
-// that falls is at its least, since there's never room to pass an amount to a higher rank. The cap
-// is in a unit that has this fineness.
-fn weights_at(evened: EvenPiece, cap: Nat, fineness: Nat) -> List<Int> {
-  ranks = evened.flow.ranks(quotient(cap.mul(evened.fineness), fineness))
-  evened.flow.links[..evened.piece.quotas.size].map(
-    link => Int(ranks[link.to]) - Int(ranks[link.from])
-  )
 }
 
 // Names some of the piece's quotas that no fit can keep together. No share changes by more than
@@ -85,13 +67,8 @@ fn conflict_in(
   var flow = layout.flow_of(piece)
   kept = conflict.narrow(edit flow, denominator)
   named = kept.map(at => Int(piece.quotas[at]))
-  is_inside =
-    flow.balance(denominator)?.is_inside else panic("the quotas that are named still conflict")
-  weights = kept.map(at => Int(is_inside[flow.links[at].from]) - Int(is_inside[flow.links[at].to]))
-  if not fit_audit.rules_out_fits(weights, shares, named.map(at => quotas[at])) {
-    panic("there may be a fit after all")
-  }
-
+  jam = flow.balance(denominator) else panic("the quotas that are named still conflict")
+  evidence.confirm_conflict(named, kept.map(edge => flow.links[edge]), jam, shares, quotas)
   named
 }
 
