@@ -38,7 +38,9 @@ on purpose: if they shared it, one slip would change both.
 | File | What it does |
 |-|-|
 | fitting | Runs a fit from start to end. |
-| pieces | Cuts the network into pieces, and evens out each one. |
+| layout | Lays a fit out as a network, with a link for each quota and each share that can move. |
+| cutting | Cuts the layout into pieces that can be fitted apart. |
+| piece | Turns one piece into a flow, and reads its answer back. |
 | strain | Guesses which limits are tight enough to link a piece. |
 | cap_search | Finds the most even changes for one piece. |
 | flow | Balances a network within its bounds, or finds where it jams. |

@@ -12,7 +12,7 @@ import ../spec/fit_spec { is_conflict, is_fit, is_most_even }
 import ./evenness_audit
 import ./fit_audit
 import ./flow { Jam, Link }
-import ./pieces { EvenPiece }
+import ./piece { EvenPiece }
 
 // Panics unless these shares are the best fit. `fineness` is a multiple of each piece's, and
 // `denominator` is that many times the given shares' own.
@@ -21,7 +21,7 @@ pub fn confirm_best(
   given: [Share],
   quotas: [Quota],
   denominator: Nat,
-  evened: [EvenPiece],
+  evened: [piece.EvenPiece],
   fineness: Nat,
 ) {
   claim is_fit(fitted, given, quotas, denominator.value()) and is_most_even(fitted, given, quotas)
@@ -39,11 +39,8 @@ pub fn confirm_best(
 // Weighs each of the piece's quotas by how far its link climbs. One that climbs is full, and one
 // that falls is at its least, since there's never room to pass an amount to a higher rank. The cap
 // is in a unit that has this fineness.
-fn weights_at(evened: EvenPiece, cap: Nat, fineness: Nat) -> List<Int> {
-  ranks = evened.flow.ranks(quotient(cap.mul(evened.fineness), fineness))
-  evened.flow.links[..evened.piece.quotas.size].map(
-    link => Int(ranks[link.to]) - Int(ranks[link.from])
-  )
+fn weights_at(evened: piece.EvenPiece, cap: Nat, fineness: Nat) -> List<Int> {
+  evened.climbs(quotient(cap.mul(evened.fineness), fineness))
 }
 
 // Panics unless no fit can keep the named quotas together. Each has one of these links, and weighs

@@ -6,9 +6,8 @@
 
 import big { Integer }
 import graph { UnionFind }
-import ./flow { Link }
 
-// A piece that's growing. Its border has the nodes beside it, with the tightest first.
+// A piece that's growing. Its border has the quotas beside it, with the tightest first.
 type Growth { miss: Integer = Integer.from_int(0), border: Heap<Size> = Heap() }
 
 // The pieces so far. Each is kept under the quota that stands for it in `joined`.
@@ -20,10 +19,10 @@ type Search {
   grown: List<Growth>,
 }
 
-// Says which nodes some piece takes in. Each quota has a room, which is negative if it misses.
-// `least_rooms` has the least that each node or one around it has, or none if there's no limit.
-pub fn reached(links: [Link], rooms: [Integer?], least_rooms: [Integer?]) -> List<Bool> {
-  neighbors = limited_neighbors(links, least_rooms)
+// Says which quotas some piece takes in. Each has a room, which is negative if it misses.
+// `least_rooms` has the least that each quota or one around it has, or none if there's no limit.
+pub fn reached(joins: [(Size, Size)], rooms: [Integer?], least_rooms: [Integer?]) -> List<Bool> {
+  neighbors = limited_neighbors(joins, least_rooms)
   var search = Search {
     rooms,
     least_rooms,
@@ -39,10 +38,10 @@ pub fn reached(links: [Link], rooms: [Integer?], least_rooms: [Integer?]) -> Lis
   search.is_reached
 }
 
-// Lists the nodes beside each one, leaving out any that's under no limit.
-fn limited_neighbors(links: [Link], least_rooms: [Integer?]) -> List<List<Size>> {
+// Lists the quotas beside each one, leaving out any that's under no limit.
+fn limited_neighbors(joins: [(Size, Size)], least_rooms: [Integer?]) -> List<List<Size>> {
   var neighbors = List.filled(least_rooms.size, List<Size>())
-  for Link { from, to, .. } in links {
+  for (from, to) in joins {
     if least_rooms[from] is none or least_rooms[to] is none { continue }
     neighbors[from].push(to)
     neighbors[to].push(from)
@@ -55,18 +54,18 @@ fn limited_neighbors(links: [Link], least_rooms: [Integer?]) -> List<List<Size>>
 fn Search.grow(edit self, start: Size, neighbors: [List<Size>]) {
   var growth = Growth {}
   growth.add_to_border(start, @least_rooms)
-  while growth.next_strained(@least_rooms) is some(node) {
-    if not @is_reached[node] { @take_in(node, neighbors[node], start, edit growth) }
+  while growth.next_strained(@least_rooms) is some(quota) {
+    if not @is_reached[quota] { @take_in(quota, neighbors[quota], start, edit growth) }
   }
 
   @grown[@joined.find(start)] = growth
 }
 
-// Adds a node to the piece that began at `start`, along with any earlier piece that's beside it.
-fn Search.take_in(edit self, node: Size, neighbors: [Size], start: Size, edit growth: Growth) {
-  @is_reached[node] = true
-  _ = @joined.union(start, node)
-  if @rooms[node] is some(room) and room.negative { growth.miss = growth.miss.sub(room) }
+// Adds a quota to the piece that began at `start`, along with any earlier piece that's beside it.
+fn Search.take_in(edit self, quota: Size, neighbors: [Size], start: Size, edit growth: Growth) {
+  @is_reached[quota] = true
+  _ = @joined.union(start, quota)
+  if @rooms[quota] is some(room) and room.negative { growth.miss = growth.miss.sub(room) }
   for next in neighbors {
     if not @is_reached[next] {
       growth.add_to_border(next, @least_rooms)
@@ -78,11 +77,11 @@ fn Search.take_in(edit self, node: Size, neighbors: [Size], start: Size, edit gr
   }
 }
 
-fn Growth.add_to_border(edit self, node: Size, least_rooms: [Integer?]) {
-  @border.push(node, (a, b) => is_tighter(a, b, least_rooms))
+fn Growth.add_to_border(edit self, quota: Size, least_rooms: [Integer?]) {
+  @border.push(quota, (a, b) => is_tighter(a, b, least_rooms))
 }
 
-// Takes a node off the border, unless they all have more room than the piece could use.
+// Takes a quota off the border, unless they all have more room than the piece could use.
 fn Growth.next_strained(edit self, least_rooms: [Integer?]) -> Size? {
   if least_room_of(try @border.peek(), least_rooms).compare(@miss) > 0 { return none }
   @border.pop((a, b) => is_tighter(a, b, least_rooms))
@@ -91,15 +90,15 @@ fn Growth.next_strained(edit self, least_rooms: [Integer?]) -> Size? {
 fn Growth.absorb(edit self, take other: Growth, least_rooms: [Integer?]) {
   @miss = @miss.add(other.miss)
 
-  // Moving the shorter border keeps any node from moving often.
+  // Moving the shorter border keeps any quota from moving often.
   if other.border.size > @border.size { swap(edit @border, edit other.border) }
-  for node in other.border.unordered() { @add_to_border(node, least_rooms) }
+  for quota in other.border.unordered() { @add_to_border(quota, least_rooms) }
 }
 
 fn is_tighter(a: Size, b: Size, least_rooms: [Integer?]) -> Bool {
   least_room_of(a, least_rooms).compare(least_room_of(b, least_rooms)) < 0
 }
 
-fn least_room_of(node: Size, least_rooms: [Integer?]) -> read Integer {
-  least_rooms[node] else panic("a node on a border has a limit")
+fn least_room_of(quota: Size, least_rooms: [Integer?]) -> read Integer {
+  least_rooms[quota] else panic("a quota on a border has a limit")
 }

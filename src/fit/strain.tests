@@ -1,10 +1,8 @@
-import ./links { capped }
-
-// Each node is linked to the next. Returns those that are reached.
+// Each quota is joined to the next. Returns those that are reached.
 fn reached_along(rooms: [Int]) -> List<Int> {
-  links = List.filled_by(rooms.size - 1, at => capped(at, at + 1))
+  joins = List<(Size, Size)>.filled_by(rooms.size - 1, at => (at, at + 1))
   exact = rooms.map(room => some(Integer.from_int(room)))
-  is_reached = reached(links, exact, exact)
+  is_reached = reached(joins, exact, exact)
   List.filled_by(rooms.size, at => at).filter(at => is_reached[at])
 }
 
