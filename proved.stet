@@ -2,9 +2,10 @@
 
 import big { Nat }
 import ./lottery { Assignment, Fit, Fraction, Quota, Share, Table }
+import ./src/arc { Arc }
 import ./src/draw/coin { bits_read }
 import ./src/draw/die { bits_of_roll, bits_per_roll, digits_name_one_number, number_of }
-import ./src/draw/network { Arc, Slack }
+import ./src/draw/network { Slack }
 import ./src/draw/shift { Shift }
 import ./src/spec/fit_lemmas { awards_stay_near, highest, lowest, most_even_fits_agree }
 import ./src/spec/fit_spec { is_fit, is_most_even, units_of }

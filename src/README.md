@@ -18,6 +18,7 @@ on purpose: if they shared it, one slip would change both.
 | groups | Says which group, row or column lies around each cell and group. |
 | nesting | Arranges sets into a forest, or finds two that overlap. |
 | promises | Adds up each cell, row, column and group exactly. |
+| arc, paths | Cross a network's edges, and find paths from surpluses to shortages. |
 | arithmetic | Divides big numbers, and finds their least common multiple. |
 
 ## draw/: drawing and listing

@@ -4,15 +4,12 @@
 // Amounts are counted in units of `1 / denominator`.
 
 import big { Nat }
+import ../arc { Arc }
 
 // How far an edge's amount is from the whole numbers below and above it.
 pub data Slack { down: Nat, up: Nat }
 
 pub fn Slack.is_whole(self) -> Bool { @down.is_zero() or @up.is_zero() }
-
-// One way to cross an edge. Going with the edge raises its amount, and going against it lowers it,
-// so a shift around a cycle of arcs keeps every node in balance.
-pub data Arc { edge: Size, to: Size, raises: Bool }
 
 pub type Network {
   pub readonly denominator: Nat,
@@ -54,15 +51,6 @@ pub fn Network.add_edge(edit self, from: Size, to: Size, take remainder: Nat) {
 pub spec fn Slack.span(self) -> Int { @down.value() + @up.value() }
 
 pub spec fn Slack.is_fractional(self) -> Bool { @down.value() > 0 and @up.value() > 0 }
-
-pub spec fn Arc.leaves(self, node: Int, ends: [(Size, Size)]) -> Bool {
-  @edge < ends.size
-    and if @raises {
-      ends[@edge].0 == node and ends[@edge].1 == @to
-    } else {
-      ends[@edge].1 == node and ends[@edge].0 == @to
-    }
-}
 
 pub spec fn are_exits(exits: [List<Arc>], ends: [(Size, Size)]) -> Bool {
   every node, arcs in exits {

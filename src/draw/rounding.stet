@@ -6,7 +6,7 @@
 part mean
 
 import ./coin { Coin, bits_read, heads_after, heads_left, is_toss }
-import ./network { Arc, Network, Slack, has_edge }
+import ./network { Network, Slack, has_edge }
 import ./shift { Shift, moves_once, net_raises }
 import ./walk { Walk }
 

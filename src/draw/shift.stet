@@ -1,8 +1,9 @@
 // One step of the rounding: a random shift around a cycle, which changes nothing on average.
 
 import big { Nat }
+import ../arc { Arc }
 import ./coin { Coin }
-import ./network { Arc, Slack, are_fractional, has_edge, repeats_no_edge }
+import ./network { Slack, are_fractional, has_edge, repeats_no_edge }
 
 // How far the amounts can move each way around a cycle, before some edge on it is whole.
 pub data Shift { forward: Nat, backward: Nat }

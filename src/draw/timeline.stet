@@ -11,7 +11,9 @@
 // than the network has independent cycles.
 
 import big { Nat }
-import ./network { Arc, Network }
+import ../arc { Arc }
+import ../paths { Paths }
+import ./network { Network }
 import ./rounding
 
 // Calls `visit` with each rounding and its weight. The weights add up to the denominator.
@@ -77,7 +79,7 @@ fn Timeline.advance_to(edit self, take moment: Nat) {
   }
 
   for edit arcs in @exits { arcs.retain(arc => not @is_fixed[arc.edge]) }
-  while surplus.any(units => units > 0) { @pass_on(edit surplus) }
+  while surplus.any(units => units > 0) { @flip_paths(edit surplus) }
 }
 
 // Whether crossing this arc would flip its edge to a side on which it still has time.
@@ -92,58 +94,21 @@ fn Timeline.flip(edit self, edge: Size) {
   @is_fixed[edge] = @deadlines[edge] == @end
 }
 
-// Passes units from each surplus to its nearest shortage, until those paths are used up. It's one
-// round of Dinic's method. Much of a table can be due at once, so the paths share one search, and
-// no arc is tried twice.
-fn Timeline.pass_on(edit self, edit surplus: [Int]) {
-  distances = @distances_to_shortage(surplus)
-  var tried = List<Size>.filled(@exits.size, 0), path = List<Arc>()
+// Passes units from each surplus to its nearest shortage, until those paths are used up. Much of a
+// table can be due at once, so the paths share one search.
+fn Timeline.flip_paths(edit self, edit surplus: [Int]) {
+  // An edge that isn't fixed can be crossed in just one direction.
+  var paths = Paths(@exits, node => surplus[node], arc => not @can_cross(arc))
+  if paths.stranded > 0 { panic("a surplus can reach a shortage") }
+
   for start in 0..@exits.size {
     while surplus[start] > 0 {
-      node = path.last()?.to else start
-      if surplus[node] < 0 {
-        for arc in path { @flip(arc.edge) }
-        path.clear()
-        surplus[start] -= 1
-        surplus[node] += 1
-      } else if tried[node] < @exits[node].size {
-        arc = @exits[node][tried[node]]
-        tried[node] += 1
-        is_nearer = distances[arc.to] is some(rest) and distances[node] == rest + 1
-        if is_nearer and @can_cross(arc) { path.push(arc) }
-      } else if path.pop() is none {
-        break
-      }
+      end = paths.find(start, @exits, node => surplus[node] < 0, arc => @can_cross(arc)) else break
+      for arc in paths.latest { @flip(arc.edge) }
+      surplus[start] -= 1
+      surplus[end] += 1
     }
   }
-}
-
-// Returns how many arcs each node has to cross to reach a shortage. The search ends at the
-// farthest surplus, so nodes that no path needs may have none.
-fn Timeline.distances_to_shortage(self, surplus: [Int]) -> List<Size?> {
-  var distances = List<Size?>.filled(surplus.size, none), open = Deque<(Size, Size)>()
-  for node, units in surplus {
-    if units < 0 {
-      distances[node] = 0
-      open.push_back((node, 0))
-    }
-  }
-
-  var unreached = surplus.count(units => units > 0)
-  while unreached > 0 {
-    (node, distance) = open.pop_front() else panic("a surplus can reach a shortage")
-
-    // The search runs backward. An edge that isn't fixed can be crossed in just one direction.
-    for arc in @exits[node] {
-      if distances[arc.to] is none and not @can_cross(arc) {
-        distances[arc.to] = distance + 1
-        open.push_back((arc.to, distance + 1))
-        if surplus[arc.to] > 0 { unreached -= 1 }
-      }
-    }
-  }
-
-  distances
 }
 
 fn minus(later: Nat, earlier: Nat) -> Nat {

@@ -1,7 +1,8 @@
 // Finds cycles of fractional edges.
 
+import ../arc { Arc }
 import ./network {
-  Arc, Network, Slack, are_exits, are_fractional, has_edge, reaches_fractions, repeats_no_edge,
+  Network, Slack, are_exits, are_fractional, has_edge, reaches_fractions, repeats_no_edge,
 }
 
 // A walk along fractional edges. The part that leads to a cycle is kept, to find the next one.

@@ -5,7 +5,8 @@
 
 import big { Integer, Nat }
 import graph { Graph }
-import ../draw/network { Arc }
+import ../arc { Arc }
+import ../paths { Paths }
 
 // A bound of none is no bound.
 pub data Bounds { least: Integer? = none, most: Integer? = none }
@@ -115,63 +116,29 @@ fn Flow.raise(edit self, edge: Size, change: Integer) {
 // It's Dinic's method. The graph package has that too, but only for amounts of 32 bits.
 pub fn Flow.balance(edit self, cap: Nat) -> Jam? {
   loop {
-    (order, found) = @distances_to_shortages(cap)
-    if order.is_empty() { return none }
-    if not order.any(node => @surpluses[node].sign() > 0) { return @jam(cap) }
-
-    var distances = found, tried = List<Size>.filled(@exits.size, 0)
-    for node in order { @pass_on(node, edit distances, edit tried, cap) }
+    var paths = @paths_to_shortages(cap)
+    if paths.nearest_first.is_empty() { return none }
+    starts = paths.nearest_first.filter(node => @surpluses[node].sign() > 0)
+    if starts.is_empty() { return @jam(cap) }
+    for start in starts { @drain(start, edit paths, cap) }
   }
 }
 
-// Also lists the nodes that can reach a shortage, with the nearest first, as far as the last
-// surplus.
-fn Flow.distances_to_shortages(self, cap: Nat) -> (List<Size>, List<Size?>) {
-  var order = List<Size>(), distances = List<Size?>.filled(@exits.size, none), done = 0
-  for node, surplus in @surpluses {
-    if not surplus.negative { continue }
-    order.push(node)
-    distances[node] = 0
-  }
-
-  var unreached = @surpluses.count(surplus => surplus.sign() > 0)
-  while done < order.size and unreached > 0 {
-    node = order[done]
-    distance = distances[node] else panic("a listed node has a distance")
-    for arc in @exits[node] {
-      if distances[arc.to] is none and @has_room(arc.edge, not arc.raises, cap) {
-        order.push(arc.to)
-        distances[arc.to] = distance + 1
-        if @surpluses[arc.to].sign() > 0 { unreached -= 1 }
-      }
-    }
-
-    done += 1
-  }
-
-  (order, distances)
+fn Flow.paths_to_shortages(self, cap: Nat) -> Paths {
+  Paths(@exits, node => @surpluses[node].sign(), arc => @has_room(arc.edge, not arc.raises, cap))
 }
 
-// Passes this node's surplus to shortages, along paths that get one step nearer with each arc.
-// `tried` counts the exits of each node that are known to be of no use.
-fn Flow.pass_on(edit self, start: Size, edit distances: [Size?], edit tried: [Size], cap: Nat) {
-  var path = List<Arc>()
+// Sends this node's surplus to shortages, until it's gone or these paths are used up.
+fn Flow.drain(edit self, start: Size, edit paths: Paths, cap: Nat) {
   while @surpluses[start].sign() > 0 {
-    node = path.last()?.to else start
-    if @surpluses[node].negative {
-      @send(start, node, path, cap)
-      path.clear()
-    } else if @exits[node].get(tried[node]) is some(arc) {
-      is_nearer = distances[arc.to] is some(distance) and distances[node] == distance + 1
-      if is_nearer and @has_room(arc.edge, arc.raises, cap) {
-        path.push(arc)
-      } else {
-        tried[node] += 1
-      }
-    } else {
-      distances[node] = none
-      if path.pop() is none { return }
-    }
+    end = paths.find(
+      start,
+      @exits,
+      node => @surpluses[node].negative,
+      arc => @has_room(arc.edge, arc.raises, cap),
+    ) else return
+
+    @send(start, end, paths.latest, cap)
   }
 }
 
