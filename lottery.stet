@@ -48,15 +48,10 @@ pub fn Table.new(
   spec given = validation.Shape { claimant_count, item_count }
   claim if succeeds { is_permutation(result.promises.shares, shares) }
   claim if succeeds and table_spec.are_in_order(shares) { result.promises.shares == shares }
-  claim if succeeds {
-    result.promises.quotas == quotas and table_spec.are_nested(quotas)
-  }
+  claim if succeeds { result.promises.quotas == quotas }
 
-  claim if fails Refusal.overlapping_quotas(first, second) {
-    table_spec.clash_at(quotas, first, second)
-  }
-
-  // A table is refused just when there's a reason, and the reason that's given is true.
+  // A table is refused just when there's a reason, and the reason that's given is true. One such
+  // reason is that two groups on a side overlap without nesting.
   claim if succeeds {
     refusal_spec.is_acceptable(given, shares, quotas, result.promises.denominator.value())
   }

@@ -2,11 +2,8 @@
 
 import big { Nat }
 import ./lottery { Assignment, Fit, Fraction, Quota, Share, Table }
-import ./src/arc { Arc }
 import ./src/draw/coin { bits_read }
 import ./src/draw/die { bits_of_roll, bits_per_roll, digits_name_one_number, number_of }
-import ./src/draw/network { Slack }
-import ./src/draw/shift { Shift }
 import ./src/spec/fit_lemmas { awards_stay_near, highest, lowest, most_even_fits_agree }
 import ./src/spec/fit_spec { is_fit, is_most_even, units_of }
 import ./src/spec/refusal_spec { is_common_denominator }
@@ -88,28 +85,6 @@ pub proof fn a_die_favors_no_bits(sides: Int, bits: [Bool]) {
   } by {
     if roll < 1 << bits.size { digits_name_one_number(roll, bits) }
   }
-}
-
-// Makes one step both ways. Weighted by the coin's two chances, the two results average to the
-// amount that the edge had before, and the edge stays between the same two whole numbers.
-pub fn shift_keeps_the_mean(slacks: [Slack], cycle: [Arc], edge: Size) -> ProofOnly<Bool> {
-  require edge < slacks.size
-  claim result
-
-  var on_heads = copy slacks, on_tails = copy slacks
-  shift = Shift.around(slacks, cycle)
-  shift.apply(edit on_heads, cycle, is_heads: true)
-  shift.apply(edit on_tails, cycle, is_heads: false)
-
-  coin = shift.coin()
-  spec (heads, total) = (coin.heads.value(), coin.total.value())
-  proof_only(
-    heads <= total
-      and heads * on_heads[edge].down.value() + (total - heads) * on_tails[edge].down.value()
-        == total * slacks[edge].down.value()
-      and on_heads[edge].span() == slacks[edge].span()
-      and on_tails[edge].span() == slacks[edge].span()
-  )
 }
 
 // Whatever a fitted table draws or lists, each cell gets the share that was first given for it,

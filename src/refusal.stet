@@ -1,7 +1,8 @@
-// Why a table can't be made into a lottery. A quota is named by its position in the list.
+// Why a table, a fit or a draw with dice is refused. A quota is named by its position in the list.
 
 import ./fraction { Fraction }
 
+// Why shares and quotas can't be made into a table. A fit has these too, except for a broken limit.
 pub type Refusal =
   | uneven_row(Int)  // This row's length differs from the first row's.
   | unknown_claimant(Int)

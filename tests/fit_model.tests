@@ -1,4 +1,6 @@
-// Compares fits of random tables with the ticket's definitions, tried by brute force.
+// Compares fits of random tables with brute force. A fit keeps every limit, and keeps each share
+// between the whole numbers around it. The best has the smallest largest change, then the smallest
+// second largest, and so on.
 
 import big { Nat }
 import lottery { Fit, FitRefusal, Fraction, Quota, Share }
