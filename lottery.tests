@@ -1,7 +1,7 @@
 import big { Nat }
 import ./src/draw/coin { Coin }
 import ./src/draw/rounding { Rounding }
-import ./tests/helpers { draw_with_seed }
+import ./tests/helpers { draw_from_bits, draw_with_seed }
 import ./tests/model { Example }
 
 test "a draw rounds every total up or down" (seed: Int) {
@@ -61,19 +61,13 @@ test "over every way that the coins can fall, each cell's mean is exactly its sh
   }
 }
 
-data OutOfBits {}
-
 // Draws from every string of `length` bits. It goes through the public `draw`, so it also covers
 // how the bits reach the coins. Returns how many of the strings are too short for a draw.
 fn check_means_over_bits(example: Example, length: Int) -> Int {
   table = example.table()
   var extras = Map<(Int, Int), Int>(), undecided = 0, open: List<List<Bool>> = [[]]
   while open.pop() is some(bits) {
-    var used = 0
-    drawn = table.draw(() => {
-      used += 1
-      bits.get(used - 1) else fail OutOfBits {}
-    }) catch _ {
+    drawn = draw_from_bits(table, bits) else {
       if bits.size < length { open.extend([bits + [false], bits + [true]]) } else { undecided += 1 }
       continue
     }

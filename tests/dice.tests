@@ -2,21 +2,11 @@
 // change.
 
 import lottery { Assignment, DiceRefusal, Fraction, Quota, Table }
-import ./helpers { rows_of }
-
-data OutOfRolls { after: Int }
-
-// Gives these rolls in turn, and counts how many it was asked for.
-data Source { rolls: List<Int>, asked: Int = 0 }
-
-fn Source.next(edit self) -> Int {
-  @asked += 1
-  @rolls.get(@asked - 1) else fail OutOfRolls { after: @rolls.size }
-}
+import ./helpers { RanOut, Source, bits_from, draw_from_bits, rows_of }
 
 // Draws from these rolls, and expects the draw to take them all.
 fn draw(table: Table, sides: Int, rolls: [Int]) -> Assignment {
-  var source = Source { rolls }
+  var source = Source { values: copy rolls }
   drawn = table.draw_with_dice(sides, () => source.next())
   expect source.asked == rolls.size
   drawn
@@ -35,9 +25,7 @@ fn pairs(drawn: Assignment) -> List<(Int, Int)> {
 test "the rolls of a two-sided die are bits" {
   drawn = draw(raffle(), 2, [1, 0, 0, 1, 1])
   expect winners(drawn) == [0, 2, 5, 7, 8]
-
-  var bits: List<Bool> = [true, false, false, true, true]
-  expect drawn == raffle().draw(() => bits.remove(0))
+  expect draw_from_bits(raffle(), bits_from("10011")) == drawn
 }
 
 test "a roll stands for its binary digits, highest first" {
@@ -45,7 +33,7 @@ test "a roll stands for its binary digits, highest first" {
 }
 
 test "the next draw starts with a new roll" {
-  var source = Source { rolls: [200, 7] }
+  var source = Source<Int> { values: [200, 7] }
   expect winners(raffle().draw_with_dice(256, () => source.next())) == [0, 3, 5, 6, 8]
   expect source.asked == 1
   expect winners(raffle().draw_with_dice(256, () => source.next())) == [1, 3, 5, 7, 9]
@@ -64,7 +52,7 @@ test "a third takes as many rolls as it needs, and fails as its source does" {
   table = Table.from_rows(rows_of(["1/3"]))
   expect draw(table, 4, [2, 2, 2, 3]).count(0, 0) == 1
   expect draw(table, 4, [2, 2, 2, 0]).awards.is_empty()
-  expect draw(table, 4, [2, 2, 2]) fails OutOfRolls { after: 3 }
+  expect draw(table, 4, [2, 2, 2]) fails RanOut { after: 3 }
 }
 
 test "a roll that the die doesn't have is refused" {

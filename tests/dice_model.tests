@@ -3,37 +3,14 @@
 
 import lottery { Assignment, Fit, Fraction, Quota, Table }
 import random
-import ./helpers { rows_of }
+import ./helpers { bits_from, draw_from_bits, draw_from_rolls, rows_of }
 import ./model { Example }
 
-data RanOut {}
-
 // Writes out the bits that some rolls stand for, as README.md tells a witness to.
-fn written_out(sides: Int, rolls: [Int]) -> Text {
+fn written_out(sides: Int, rolls: [Int]) -> List<Bool> {
   width = sides.to_radix(2).size - 1
-  rolls.map(roll => roll.to_radix(2, width)).filter(digits => digits.size == width).join("")
-}
-
-// These two return none if the draw asks for more than it's given.
-
-fn from_bits(table: Table, digits: Str) -> Assignment? {
-  var used = 0
-  table.draw(() => {
-    used += 1
-    (digits.get(used - 1) else fail RanOut {}) == '1'
-  }) catch RanOut {} {
-    return none
-  }
-}
-
-fn from_rolls(table: Table, sides: Int, rolls: [Int]) -> Assignment? {
-  var used = 0
-  table.draw_with_dice(sides, () => {
-    used += 1
-    rolls.get(used - 1) else fail RanOut {}
-  }) catch RanOut {} {
-    return none
-  }
+  numerals = rolls.map(roll => roll.to_radix(2, width)).filter(digits => digits.size == width)
+  bits_from(numerals.join(""))
 }
 
 // The draw is the one that the rolls' bits give, and it couldn't have done without the last roll.
@@ -41,12 +18,12 @@ fn check_against_bits(table: Table, seed: Int) {
   var rng = random.new(seed), rolls = List<Int>()
   sides = max(2, rng.below(Int.max_value()) >> rng.below(62))
   drawn = table.draw_with_dice(sides, () => {
-    expect from_bits(table, written_out(sides, rolls)) is none
+    expect draw_from_bits(table, written_out(sides, rolls)) is none
     rolls.push(rng.below(sides))
     rolls[rolls.size - 1]
   })
 
-  expect from_bits(table, written_out(sides, rolls)) == drawn
+  expect draw_from_bits(table, written_out(sides, rolls)) == drawn
 }
 
 test "a die of any size gives the draw that its bits do" (seed: Int, rolling: Int) {
@@ -65,7 +42,7 @@ test "a half is won on as many first rolls as it's lost on, with any die" {
   table = Table.from_rows(rows_of(["1/2"]))
   var won = 0, lost = 0
   for roll in 0..sides {
-    drawn = from_rolls(table, sides, [roll]) else continue
+    drawn = draw_from_rolls(table, sides, [roll]) else continue
     if drawn.awards.is_empty() { lost += 1 } else { won += 1 }
   }
 
@@ -79,7 +56,7 @@ test "over every string of rolls, each cell's mean closes in on its share" {
 
   var wins = Map<(Int, Int), Int>(), undecided = 0, open: List<List<Int>> = [[]]
   while open.pop() is some(rolls) {
-    if from_rolls(table, sides, rolls) is some(drawn) {
+    if draw_from_rolls(table, sides, rolls) is some(drawn) {
       for award in drawn.awards {
         wins.get_or_insert((award.claimant, award.item), 0) += sides.pow(length - rolls.size)
       }
@@ -104,7 +81,7 @@ fn is_open(table: Table, sides: Int, rolls: [Int]) -> Bool {
   var results = List<Assignment>(), open = Deque<List<Int>>()
   open.push_back(rolls)
   while results.size < 2 and open.pop_front() is some(longer) {
-    if from_rolls(table, sides, longer) is some(drawn) {
+    if draw_from_rolls(table, sides, longer) is some(drawn) {
       results.push_unique(drawn)
     } else {
       for roll in 0..sides { open.push_back(longer + [roll]) }

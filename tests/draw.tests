@@ -1,9 +1,7 @@
 import lottery { Award, Fraction, Quota, Share, Table }
 import random
-import ./helpers { draw_with_seed, rows_of }
+import ./helpers { RanOut, Source, bits_from, draw_from_bits, draw_with_seed, rows_of }
 import ./model { Example }
-
-data OutOfBits {}
 
 fn thirds() -> Table {
   Table.from_rows(rows_of(["1/3 1/3 1/3", "1/3 1/3 1/3", "1/3 1/3 1/3"]))
@@ -32,7 +30,8 @@ test "an empty table hands out nothing" {
 }
 
 test "a draw fails when its bits do" {
-  expect thirds().draw(() => fail OutOfBits {}) fails OutOfBits {}
+  var source = Source { values: bits_from("") }
+  expect thirds().draw(() => source.next()) fails RanOut { after: 0 }
 }
 
 test "neither the shares' order nor shares of 0 affect a draw" (seed: Int) {
@@ -72,25 +71,15 @@ test "a total may reach the largest Int, but not pass it" {
 
 // People may check a published draw years later, so a change to this answer is a breaking change.
 test "the same bits give the same draw" {
-  bits = "0110100110010110"
-  var used = 0
-  drawn = thirds().draw(() => {
-    used += 1
-    bits[used - 1] == '1'
-  })
-
+  drawn = draw_from_bits(thirds(), bits_from("0110100110010110")) else panic("that's enough bits")
   expect drawn.awards.map(award => award.item) == [1, 2, 0]
 }
 
 // Draws from these bits, expects the draw to read them all, and returns who gets something.
 fn winners(table: Table, bits: Str) -> List<Int> {
-  var used = 0
-  drawn = table.draw(() => {
-    used += 1
-    bits[used - 1] == '1'
-  })
-
-  expect used == bits.size
+  var source = Source { values: bits_from(bits) }
+  drawn = table.draw(() => source.next())
+  expect source.asked == bits.size
   expect drawn.awards.all(award => award.item == award.claimant and award.count == 1)
   drawn.awards.map(award => award.claimant)
 }

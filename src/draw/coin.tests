@@ -1,4 +1,4 @@
-data OutOfBits {}
+import ../../tests/helpers { Source }
 
 fn coin_of(heads: Int, total: Int) -> Coin {
   Coin { heads: Nat.from_u64(u64(heads)), total: Nat.from_u64(u64(total)) }
@@ -6,12 +6,11 @@ fn coin_of(heads: Int, total: Int) -> Coin {
 
 // Tosses with the `count` bits of `pattern`, the highest first.
 fn toss_with(coin: Coin, pattern: Int, count: Int) -> Bool {
-  var left = count
-  coin.toss(() => {
-    if left == 0 { fail OutOfBits {} }
-    left -= 1
-    (pattern >> left) & 1 == 1
-  })
+  var source = Source {
+    values: List.filled_by(count, at => (pattern >> (count - 1 - at)) & 1 == 1),
+  }
+
+  coin.toss(() => source.next())
 }
 
 test "every string of ten bits gives heads in the right proportion" {
