@@ -2,7 +2,7 @@
 
 import lottery { Fit, FitRefusal, Fraction, Quota, Share }
 import random
-import ./places { Places }
+import ../test/support/places { Places }
 
 fn time(name: Str, places: Places, quotas: [Quota]) {
   start = Clock.monotonic()

@@ -2,7 +2,7 @@
 
 lottery.stet, one folder up, has the public calls, and proved.stet has the laws that span several
 calls. A file's own tests are beside it. Those in tests/ use only the public calls, and the scripts
-in test/ run large tables.
+in test/ run large tables. test/support/ has what the scripts share with the tests and with bench/.
 
 Clever code proposes each answer, and a small proved audit checks it before it's returned. The
 audits, the spec functions and the tests' slow models repeat some of the code that they check. That's

@@ -1,8 +1,9 @@
 // Compares draws from dice with a witness who writes out the digits, and follows every way that a
 // small die can fall.
 
-import lottery { Assignment, Fit, Fraction, Quota, Table }
+import lottery { Assignment, Fit, Fraction, Table }
 import random
+import ../test/support/quotas { row_limits }
 import ./helpers { bits_from, draw_from_bits, draw_from_rolls, rows_of }
 import ./model { Example }
 
@@ -32,7 +33,7 @@ test "a die of any size gives the draw that its bits do" (seed: Int, rolling: In
 
 test "a fitted table gives the draw that its bits do" (rolling: Int) {
   rows = rows_of(["0.333 0.333 0.333", "0.167 0.667 0.167"])
-  quotas = List.filled_by(2, at => Quota { group: :claimants([at]), at_least: 1, at_most: 1 })
+  quotas = row_limits(2, at_least: 1)
   check_against_bits(Fit.from_rows(rows, quotas, Fraction(1, 1000)).table, rolling)
 }
 

@@ -1,4 +1,5 @@
 import lottery { Fit, FitRefusal, Fraction, Group, Quota, Refusal, Share, Table }
+import ../test/support/quotas { row_limits }
 import ./helpers { draw_with_seed, rows_of }
 
 fn fit(lines: [Str], quotas: [Quota], tolerance: Str) -> Fit {
@@ -14,10 +15,6 @@ fn on_every_line(size: Size, at_least: Int, at_most: Int) -> List<Quota> {
   groups = List.filled_by(size, at => Group.claimants([at]))
     + List.filled_by(size, at => Group.items([at]))
   groups.map(group => Quota { group, at_least, at_most })
-}
-
-fn exactly_one_each(row_count: Size) -> List<Quota> {
-  List.filled_by(row_count, at => Quota { group: :claimants([at]), at_least: 1, at_most: 1 })
 }
 
 const sixths = "0.1667 0.1667 0.1667 0.1667 0.1667 0.1667"
@@ -93,7 +90,7 @@ test "rows and columns are mended together" {
 // Each row would put 0.1 of its rise in item 0, which only has room for that if its limit is 3.
 test "a limit that the given shares keep can still shape the fit" {
   (at_most, row, largest) = each((2, "2/5 3/5", "7/50"), (3, "11/25 14/25", "1/10"))
-  quotas = exactly_one_each(5) + [Quota { group: :items([0]), at_most }]
+  quotas = row_limits(5, at_least: 1) + [Quota { group: :items([0]), at_most }]
   fitted = fit(["0.34 0.46"; 5], quotas, "0.14")
   expect amounts(fitted) == cells([row; 5])
   expect fitted.largest_change == Fraction.parse(largest)
@@ -101,7 +98,7 @@ test "a limit that the given shares keep can still shape the fit" {
 
 test "rows that no limit links get denominators of their own, and one with no limit stays" {
   lines = ["0.33 0.33 0.33 0 0 0 0", "0.14 0.14 0.14 0.14 0.14 0.14 0.14", "0.5 0.25 0 0 0 0 0"]
-  fitted = fit(lines, exactly_one_each(2), "0.01")
+  fitted = fit(lines, row_limits(2, at_least: 1), "0.01")
   expect amounts(fitted) == cells(["1/3 1/3 1/3 0 0 0 0", "1/7 1/7 1/7 1/7 1/7 1/7 1/7", lines[2]])
   expect fitted.largest_change == Fraction(1, 300)
 }

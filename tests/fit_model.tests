@@ -5,8 +5,9 @@
 import big { Nat }
 import lottery { Fit, FitRefusal, Fraction, Quota, Share }
 import random
+import ../test/support/quotas { covers }
 import ./helpers { reversed }
-import ./model { Example, covers }
+import ./model { Example }
 
 data Cell { claimant: Int, item: Int, units: Int }
 

@@ -3,6 +3,7 @@
 
 import lottery { Assignment, Fraction, Group, Quota, Table }
 import random { Rng }
+import ../test/support/quotas { covers }
 
 // Each share is `units[claimant][item] / denominator`.
 pub data Example { units: List<List<Int>>, denominator: Int, quotas: List<Quota> }
@@ -114,13 +115,4 @@ pub fn Example.allows(self, assignment: Assignment) -> Bool {
       promised / @denominator <= given <= promised.ceil_div(@denominator)
         and quota.at_least <= given <= (quota.at_most else given)
     })
-}
-
-pub fn covers(group: Group, row: Int, column: Int) -> Bool {
-  match group {
-    :claimants(rows) => rows.has(row)
-    :items(columns) => columns.has(column)
-    :items_for(only, columns) => row == only and columns.has(column)
-    :claimants_for(only, rows) => column == only and rows.has(row)
-  }
 }

@@ -3,7 +3,9 @@
 
 import lottery { Fit, Fraction, Group, Quota, Share }
 import random
-import ../bench/patchwork { Patch, covers, schools, side }
+import ./support/patchwork { Patch, schools, side }
+import ./support/quotas { covers }
+import ./support/timing { time_of }
 
 const patch_count = 3_000
 
@@ -32,9 +34,9 @@ fn check_patches(seed: Int, noise: Int) {
   var rng = random.new(seed), patches = List<Patch>(), apart = List<Share>()
   for index in 0..patch_count { patches.push(Patch(edit rng, index, noise)) }
 
-  var start = Clock.monotonic()
-  for patch in patches { apart.append(fit(patch.shares, patch.quotas)) }
-  one_by_one = Clock.monotonic() - start
+  one_by_one = time_of(() => {
+    for patch in patches { apart.append(fit(patch.shares, patch.quotas)) }
+  })
 
   shares = patches.flat_map(patch => patch.shares)
   groups = List.filled_by(schools, school => Group.items([school]))
@@ -45,9 +47,8 @@ fn check_patches(seed: Int, noise: Int) {
     var quotas = patches.flat_map(patch => patch.quotas) + across
     rng.shuffle(edit quotas)
 
-    start = Clock.monotonic()
-    together = fit(shares, quotas)
-    taken = Clock.monotonic() - start
+    var together = List<Share>()
+    taken = time_of(() => { together = fit(shares, quotas) })
     if together != apart {
       panic("with {name} quotas across the patches, the fit is different")
     }

@@ -1,7 +1,8 @@
-// Rounded tables of school places, for bench/fit.stet and test/fit.stet.
+// Rounded tables of school places, for bench/fit.stet and test/fit_school_places.stet.
 
 import lottery { Fraction, Quota, Share }
 import random
+import ./quotas { row_limits }
 
 pub data Places { pupils: Size, schools: Size, shares: List<Share>, seats: List<Int> }
 
@@ -48,7 +49,6 @@ pub fn Places.new(pupils: Size, schools: Size, noise: Int) -> Places {
 
 // Each pupil gets at most one place, and no school has more than its seats.
 pub fn Places.limits(self, least_per_pupil: Int) -> List<Quota> {
-  List.filled_by(@pupils, at => {
-    Quota { group: :claimants([at]), at_least: least_per_pupil, at_most: 1 }
-  }) + List.filled_by(@schools, at => Quota { group: :items([at]), at_most: @seats[at] })
+  row_limits(@pupils, least_per_pupil)
+    + List.filled_by(@schools, at => Quota { group: :items([at]), at_most: @seats[at] })
 }

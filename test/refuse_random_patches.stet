@@ -4,7 +4,8 @@
 
 import lottery { Fit, FitRefusal, Fraction, Group, Quota, Share }
 import random { Rng }
-import ../bench/patchwork { Patch, schools, side }
+import ./support/patchwork { Patch, schools, side }
+import ./support/timing { time_of }
 
 const patch_count = 4_000
 
@@ -59,13 +60,14 @@ fn check_faults(seed: Int, rarity: Int, is_linked: Bool, is_shuffled: Bool) {
   if is_linked { quotas.append(tight_limits(shares)) }
   if is_shuffled { rng.shuffle(edit quotas) }
 
-  var start = Clock.monotonic()
-  _ = conflict_in(shares, quotas.map(quota => Quota { group: quota.group }))
-  unlimited = Clock.monotonic() - start
+  unlimited = time_of(() => {
+    _ = conflict_in(shares, quotas.map(quota => Quota { group: quota.group }))
+  })
 
-  start = Clock.monotonic()
-  named = conflict_in(shares, quotas) else panic("there can't be a fit")
-  refusing = Clock.monotonic() - start
+  var named = List<Quota>()
+  refusing = time_of(() => {
+    named = conflict_in(shares, quotas) else panic("there can't be a fit")
+  })
 
   // The factor leaves room for a busy machine.
   if refusing > unlimited * 20 { panic("a refusal took {refusing}, against {unlimited}") }

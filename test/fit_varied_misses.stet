@@ -2,33 +2,20 @@
 
 import big { Nat }
 import lottery { Fit, FitRefusal, Fraction, Quota, Share }
+import ./support/quotas { row_limits }
+import ./support/timing { fit_within }
 
 const pupils = 100_000
 const billion = 1_000_000_000
 
 // Each of these takes a second or two.
-fn fit_quickly(shares: [Share], quotas: [Quota], tolerance: Str = "0.001") -> Fit {
-  start = Clock.monotonic()
-  fit = Fit(pupils, pupils, shares, quotas, Fraction.parse(tolerance)) catch refusal {
-    check_time(Clock.monotonic() - start)
-    fail refusal
-  }
-
-  check_time(Clock.monotonic() - start)
-  fit
-}
-
-fn check_time(taken: Duration) {
-  if taken > 10s { panic("a fit took {taken}") }
+fn fit_pupils(shares: [Share], quotas: [Quota], tolerance: Str = "0.001") -> Fit {
+  fit_within(10s, () => Fit(pupils, pupils, shares, quotas, Fraction.parse(tolerance)))
 }
 
 fn check_answer(fit: Fit, amounts: [Fraction], largest_change: Fraction) {
   if fit.shares.map(share => share.amount) != amounts { panic("the fitted shares are wrong") }
   if fit.largest_change != largest_change { panic("the largest change is {fit.largest_change}") }
-}
-
-fn one_each() -> List<Quota> {
-  List.filled_by(pupils, at => Quota { group: :claimants([at]), at_least: 1, at_most: 1 })
 }
 
 // The shares have every digit of a float, and each changes by a third of what its row misses by.
@@ -52,7 +39,11 @@ fn check_floats() {
     }
   }
 
-  check_answer(fit_quickly(shares, one_each()), amounts, Fraction(1, 20_000_000_000_000_000))
+  check_answer(
+    fit_pupils(shares, row_limits(pupils, at_least: 1)),
+    amounts,
+    Fraction(1, 20_000_000_000_000_000),
+  )
 }
 
 fn units_of(amount: Fraction, denominator: Nat) -> Nat {
@@ -71,9 +62,9 @@ fn check_distinct_misses(school_quotas: [Quota]) {
     amounts.push(Fraction(billion - miss, 2 * billion))
   }
 
-  quotas = one_each() + school_quotas
-  check_answer(fit_quickly(shares, quotas), amounts, Fraction(1, 20_000))
-  _ = fit_quickly(shares, quotas, "0.00001") catch FitRefusal.over_tolerance(change) {
+  quotas = row_limits(pupils, at_least: 1) + school_quotas
+  check_answer(fit_pupils(shares, quotas), amounts, Fraction(1, 20_000))
+  _ = fit_pupils(shares, quotas, "0.00001") catch FitRefusal.over_tolerance(change) {
     if change != Fraction(1, 20_000) { panic("the refusal gives {change}") }
     return
   }
@@ -83,7 +74,7 @@ fn check_distinct_misses(school_quotas: [Quota]) {
 
 // Each flat has two people and two rooms, and misses by an amount of its own.
 fn check_flats() {
-  var shares = List<Share>(), quotas = one_each()
+  var shares = List<Share>(), quotas = row_limits(pupils, at_least: 1)
   for claimant in 0..pupils {
     flat = claimant / 2
     amount = Fraction(billion / 2 - (flat + 1), billion)
@@ -95,7 +86,7 @@ fn check_flats() {
   }
 
   halves = List.filled(shares.size, Fraction(1, 2))
-  check_answer(fit_quickly(shares, quotas), halves, Fraction(1, 20_000))
+  check_answer(fit_pupils(shares, quotas), halves, Fraction(1, 20_000))
 }
 
 fn main() {

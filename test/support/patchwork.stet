@@ -2,6 +2,7 @@
 
 import lottery { Fraction, Group, Quota, Share }
 import random { Rng }
+import ./quotas { covers }
 
 // Each patch has up to this many claimants and items of its own.
 pub const side = 4
@@ -48,13 +49,4 @@ pub fn Patch.new(edit rng: Rng, index: Size, noise: Int) -> Patch {
   }
 
   Patch { shares, quotas }
-}
-
-pub fn covers(group: Group, claimant: Int, item: Int) -> Bool {
-  match group {
-    :claimants(rows) => rows.has(claimant)
-    :items(columns) => columns.has(item)
-    :items_for(row, columns) => claimant == row and columns.has(item)
-    :claimants_for(column, rows) => item == column and rows.has(claimant)
-  }
 }

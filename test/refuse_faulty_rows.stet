@@ -1,22 +1,22 @@
 // Refuses fits of large tables in which many quotas are at fault.
 
 import lottery { Fit, FitRefusal, Fraction, Quota, Share }
+import ./support/quotas { row_limits }
+import ./support/timing { fit_within }
 
 const pupils = 100_000
 
 // Each of these takes about a second.
-fn refuse_quickly(shares: [Share], quotas: [Quota]) -> List<Int> {
-  start = Clock.monotonic()
-  _ = Fit(pupils, pupils, shares, quotas, Fraction(1, 1_000)) catch FitRefusal.no_fit(named) {
-    if Clock.monotonic() - start > 10s { panic("a refusal took {Clock.monotonic() - start}") }
+fn conflict_in(shares: [Share], quotas: [Quota]) -> List<Int> {
+  tolerance = Fraction(1, 1_000)
+  _ = fit_within(
+    10s,
+    () => Fit(pupils, pupils, shares, quotas, tolerance),
+  ) catch FitRefusal.no_fit(named) {
     return named
   }
 
   panic("there can't be a fit")
-}
-
-fn on_rows(at_least: Int) -> List<Quota> {
-  List.filled_by(pupils, at => Quota { group: :claimants([at]), at_least, at_most: 1 })
 }
 
 fn three_each(amount: Fraction) -> List<Share> {
@@ -26,12 +26,12 @@ fn three_each(amount: Fraction) -> List<Share> {
 // Every tenth pupil has to get a place, but hasn't applied.
 fn check_empty_rows() {
   shares = three_each(Fraction.parse("0.3333")).filter(share => share.claimant % 10 != 0)
-  named = refuse_quickly(shares, on_rows(at_least: 1))
+  named = conflict_in(shares, row_limits(pupils, at_least: 1))
   if named.size != 1 or named[0] % 10 != 0 { panic("quotas {named} are named") }
 }
 
 fn check_percentages() {
-  named = refuse_quickly(three_each(Fraction.parse("33.33")), on_rows(at_least: 0))
+  named = conflict_in(three_each(Fraction.parse("33.33")), row_limits(pupils, at_least: 0))
   if named.size != 1 { panic("quotas {named} are named") }
 }
 
@@ -40,7 +40,7 @@ fn check_pairs() {
   half = Fraction(1, 2)
   shares = List.filled_by(pupils, claimant => Share { claimant, item: claimant / 2, amount: half })
   places = List.filled_by(pupils / 2, item => Quota { group: :items([item]), at_most: 1 })
-  named = refuse_quickly(shares, on_rows(at_least: 1) + places)
+  named = conflict_in(shares, row_limits(pupils, at_least: 1) + places)
   item = named[0] / 2
   if named != [2 * item, 2 * item + 1, pupils + item] { panic("quotas {named} are named") }
 }
