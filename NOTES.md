@@ -23,7 +23,6 @@
 11. Faults that a refusal doesn't name don't make me wait much longer for it.
 
 ## Other rules
-- The order of the quotas has to be published with the table, before the bits are known.
 - The whole table's total is rounded only if a quota covers it. Two people who each have half of a
   different room may get 0, 1 or 2 rooms between them.
 - Groups that overlap without nesting are refused even if the cells that they share are all 0.

@@ -5,8 +5,8 @@ calls. A file's own tests are beside it. Those in tests/ use only the public cal
 in test/ run large tables. test/support/ has what the scripts share with the tests and with bench/.
 
 Clever code proposes each answer, and a small proved audit checks it before it's returned. The
-audits, the spec functions and the tests' slow models repeat some of the code that they check. That's
-on purpose: if they shared it, one slip would change both.
+audits, the spec functions and the tests' slow models repeat some of the code that they check.
+That's on purpose: if they shared it, one slip would change both.
 
 ## What tables and fits share
 
