@@ -46,7 +46,7 @@ That's on purpose: if they shared it, one slip would change both.
 | cap_search | Finds the most even changes for one piece. |
 | flow | Balances a network within its bounds, or finds where it jams. |
 | conflict | Narrows a jam down to the quotas that are to blame. |
-| evidence | Reads weights off the search, and has the audits confirm its answer by them. |
+| evidence | Reads weights off the search, so that the audits can confirm its answer. |
 | fit_audit | Checks that a fit keeps its limits, or that no fit could. |
 | evenness_audit, evenness_proof | Check that no other fit is as even, and prove the check. |
 | weights | Has the weighted sums that both audits reason with. |

@@ -1,5 +1,4 @@
-// Reads weights for the quotas off a finished search, and has the audits confirm its answer by
-// them.
+// Reads weights for the quotas off a finished search, so that the audits can confirm its answer.
 //
 // Nothing here is trusted. Wrong weights would cause a panic, and couldn't let a wrong answer
 // through.

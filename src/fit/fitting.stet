@@ -52,7 +52,7 @@ pub fn best_fit(
 // 1, so the denominator is a cap that holds none back.
 fn conflict_in(
   layout: Layout,
-  piece: piece.Piece,
+  piece: Piece,
   shares: [Share],
   quotas: [Quota],
   denominator: Nat,
